@@ -1,0 +1,54 @@
+import ./refusal { Refusal }
+
+// The server without its disk and its network.
+type Server { state: State = State.new() }
+
+// Returns the reply, without a refusal's explanation.
+fn Server.send(edit self, line: Str) -> Text {
+  @respond(line) catch refusal { "ERR {refusal.name}" }
+}
+
+fn Server.respond(edit self, line: Str) -> Text fails Refusal {
+  match protocol.parse(line) {
+    :query(query) => answer(@state, query)
+    :command(command) => {
+      var draft = copy @state
+      reply = run(edit draft, command)
+      @state = draft
+      reply
+    }
+  }
+}
+
+fn server_after(lines: [Str]) -> Server {
+  var server = Server {}
+  for line in lines { expect server.send(line) == "OK" }
+  server
+}
+
+test "targets are listed by name, in degrees" {
+  var server = server_after(["TARGET M81 1 2", "TARGET M42 05:35:17.3 -05:23:28"])
+  expect server.send("TARGET  M81  148.888 69.065 ") == "OK"
+  expect server.send("TARGETS") == "OK 2\nM42 83.822083 -5.391111\nM81 148.888 69.065"
+}
+
+test "a malformed request is told what's wrong" {
+  (line, refusal) = each(
+    ("", "unknown"),
+    ("targets", "unknown"),
+    ("TARGETS M81", "arguments"),
+    ("TARGET M81 148", "arguments"),
+    ("TARGET M81 360 0", "bad_angle"),
+    ("TARGET M81 0 90.1", "bad_angle"),
+    ("TARGET M\u{1b}81 0 0", "bad_name"),
+  )
+  var server = Server {}
+  expect server.send(line) == "ERR {refusal}"
+}
+
+test "there's room for 1,000 targets, which can still be corrected" {
+  var server = Server {}
+  for i in 0..1_000 { expect server.send("TARGET t{i} 0 0") == "OK" }
+  expect server.send("TARGET extra 0 0") == "ERR full"
+  expect server.send("TARGET t0 1 1") == "OK"
+}

@@ -1,0 +1,38 @@
+// imaging-night --port N [--data DIR]
+//
+// Tells an astrophotographer's capture script what to shoot next. README.md has the protocol.
+import cli
+import net
+import system
+import tasks
+import server/listener
+import server/saved_state
+import ./state { database }
+import ./talk
+
+data Options is cli.Cli {
+  port: net.Port,   // where to listen, on this machine
+  data: cli.File?,  // the folder for the targets and totals (data by default)
+}
+
+fn main() {
+  system.private_file_modes()  // The data says where the owner lives.
+  options = cli.read<Options>("imaging-night")
+  folder: Path = options.data?.path() else "data"
+  with saved_state.Store = database.open_in(folder) {
+    database.upkeep().run(() => listen(options.port))
+  }
+}
+
+// There's no sign-in, so only this machine may connect.
+fn listen(port: net.Port) {
+  has_listened = listener.serve(
+    "127.0.0.1",
+    port,
+    talk.options,
+    bound_port => Console.line("listening on 127.0.0.1:{bound_port}"),
+    connection => talk.handle_connection(edit connection),
+    talk.send_goodbye,
+  )
+  if not has_listened { tasks.quit(1) }
+}
