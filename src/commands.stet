@@ -1,5 +1,6 @@
 // Carries out each request, and words its reply. Nothing here waits.
 import ./angles
+import ./goals { Goal, GoalKey }
 import ./protocol { Command, Query }
 import ./sky { Coordinates }
 import ./state { State }
@@ -7,6 +8,8 @@ import ./state { State }
 pub fn run(edit state: State, command: Command) -> Text {
   match command {
     :set_target(name, coordinates) => state.set_target(name, coordinates)
+    :drop_target(name) => state.drop_target(name)
+    :set_goal(key, wanted) => state.set_goal(key, wanted)
   }
 
   "OK"
@@ -14,9 +17,8 @@ pub fn run(edit state: State, command: Command) -> Text {
 
 pub fn answer(state: State, query: Query) -> Text {
   match query {
-    :targets => listing(state.targets.all()
-      .to_list()
-      .map(((name, coordinates)) => { "{name} {format_coordinates(coordinates)}" }))
+    :targets => listing(state.targets.all().to_list().map(((name, at)) => format_target(name, at)))
+    :goals => listing(state.goals.all().to_list().map(((key, goal)) => format_goal(key, goal)))
   }
 }
 
@@ -26,6 +28,10 @@ fn listing(lines: [Text]) -> Text {
   reply
 }
 
-fn format_coordinates(coordinates: Coordinates) -> Text {
-  "{angles.format(coordinates.right_ascension)} {angles.format(coordinates.declination)}"
+fn format_target(name: Str, at: Coordinates) -> Text {
+  "{name} {angles.format(at.right_ascension)} {angles.format(at.declination)}"
+}
+
+fn format_goal(key: GoalKey, goal: Goal) -> Text {
+  "{key.target} {key.filter} {key.seconds} {goal.wanted} {goal.kept} {goal.spoiled}"
 }

@@ -41,6 +41,11 @@ test "a malformed request is told what's wrong" {
     ("TARGET M81 360 0", "bad_angle"),
     ("TARGET M81 0 90.1", "bad_angle"),
     ("TARGET M\u{1b}81 0 0", "bad_name"),
+    ("GOAL M81 L 300", "arguments"),
+    ("GOAL M81 L 0 5", "bad_number"),
+    ("GOAL M81 L 300 -1", "bad_number"),
+    ("GOAL M81 L 300 5", "no_target"),
+    ("DROP M81", "no_target"),
   )
   var server = Server {}
   expect server.send(line) == "ERR {refusal}"
@@ -51,4 +56,25 @@ test "there's room for 1,000 targets, which can still be corrected" {
   for i in 0..1_000 { expect server.send("TARGET t{i} 0 0") == "OK" }
   expect server.send("TARGET extra 0 0") == "ERR full"
   expect server.send("TARGET t0 1 1") == "OK"
+}
+
+test "each filter and length is a goal of its own" {
+  var server = server_after(["TARGET M42 84 -5", "GOAL M42 Hα 300 9", "GOAL M42 Hα 30 5"])
+  expect server.send("GOAL M42 Hα 300 20") == "OK"
+  expect server.send("GOALS") == "OK 2\nM42 Hα 30 5 0 0\nM42 Hα 300 20 0 0"
+}
+
+test "dropping a target drops its goals, and no others" {
+  var server = server_after(["TARGET M8 271 -24", "TARGET M81 149 69"])
+  for goal in ["M8 L", "M8 R", "M81 L"] { expect server.send("GOAL {goal} 60 5") == "OK" }
+  expect server.send("DROP M8") == "OK"
+  expect server.send("TARGETS") == "OK 1\nM81 149 69"
+  expect server.send("GOALS") == "OK 1\nM81 L 60 5 0 0"
+}
+
+test "there's room for 10,000 goals, which can still be changed" {
+  var server = server_after(["TARGET M81 149 69"])
+  for seconds in 1..=10_000 { expect server.send("GOAL M81 L {seconds} 1") == "OK" }
+  expect server.send("GOAL M81 R 60 1") == "ERR full"
+  expect server.send("GOAL M81 L 60 2") == "OK"
 }

@@ -1,14 +1,18 @@
 // Parses a line into a request. README.md lists the commands.
 import ./angles { Elevation }
+import ./goals { GoalKey, Seconds }
 import ./names { Name }
 import ./refusal { Refusal }
 import ./sky { Coordinates }
 
 pub type Request = query(Query) | command(Command)
 
-pub type Query = targets
+pub type Query = targets | goals
 
-pub type Command = set_target(name: Name, coordinates: Coordinates)
+pub type Command =
+  | set_target(name: Name, coordinates: Coordinates)
+  | drop_target(name: Name)
+  | set_goal(key: GoalKey, wanted: Size)
 
 pub fn parse(line: [u8]) -> Request {
   words = (line.utf8() else fail Refusal.unknown).words().list()
@@ -16,7 +20,10 @@ pub fn parse(line: [u8]) -> Request {
   arguments = words[1..]
   match verb {
     "TARGET" => :command(parse_target(arguments))
+    "DROP" => :command(:drop_target(parse_name(only_argument(arguments))))
+    "GOAL" => :command(parse_goal(arguments))
     "TARGETS" => without_arguments(arguments, :query(:targets))
+    "GOALS" => without_arguments(arguments, :query(:goals))
     else => fail Refusal.unknown
   }
 }
@@ -26,6 +33,11 @@ fn without_arguments(arguments: [Str], take request: Request) -> Request {
   request
 }
 
+fn only_argument(arguments: [Str]) -> Str {
+  [argument] = arguments else fail Refusal.arguments
+  argument
+}
+
 fn parse_target(arguments: [Str]) -> Command {
   [name, right_ascension, declination] = arguments else fail Refusal.arguments
   :set_target(parse_name(name), Coordinates {
@@ -33,6 +45,19 @@ fn parse_target(arguments: [Str]) -> Command {
     declination: parse_elevation(declination),
   })
 }
+
+fn parse_goal(arguments: [Str]) -> Command {
+  [target, filter, seconds, wanted] = arguments else fail Refusal.arguments
+  key = GoalKey {
+    target: parse_name(target),
+    filter: parse_name(filter),
+    seconds: Seconds.of(parse_number(seconds)) else fail Refusal.bad_number,
+  }
+
+  :set_goal(key, Size.of(parse_number(wanted)) else fail Refusal.bad_number)
+}
+
+fn parse_number(word: Str) -> Int { word.parse_digits(10) else fail Refusal.bad_number }
 
 fn parse_name(word: Str) -> Name { Name.of(word) else fail Refusal.bad_name }
 

@@ -4,6 +4,8 @@ pub table Refusal | explanation: Str {
   arguments       | "that's the wrong number of arguments"
   bad_name        | "a name is one word of up to 64 bytes"
   bad_angle       | "an angle is malformed or out of range"
+  bad_number      | "a number is malformed or out of range"
+  no_target       | "there's no such target"
   full            | "there's no room for more"
 }
 

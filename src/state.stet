@@ -1,14 +1,17 @@
 // The saved data, and the changes that can be made to it.
 import server/saved_state
 import server/store
+import ./goals { Goal, GoalKey }
 import ./names { Name }
 import ./refusal { Refusal }
 import ./sky { Coordinates }
 
 const max_targets = 1_000
+const max_goals = 10_000
 
 pub type State {
   pub readonly targets: store.Table<Name, Coordinates> = store.Table(max_rows: max_targets),
+  pub readonly goals: store.Table<GoalKey, Goal> = store.Table(max_rows: max_goals),
 }
 
 pub State is store.Tables
@@ -24,4 +27,22 @@ pub State is saved_state.Stored {
 pub fn State.set_target(edit self, name: Name, coordinates: Coordinates) {
   if @targets.size() >= max_targets and not @targets.has(name) { fail Refusal.full }
   @targets.put(name, coordinates)
+}
+
+// Forgets a target, with its goals and their totals.
+pub fn State.drop_target(edit self, name: Name) {
+  if not @targets.has(name) { fail Refusal.no_target }
+  for key in @goals.all().keys() {
+    if key.target == name { @goals.remove(key) }
+  }
+
+  @targets.remove(name)
+}
+
+// Changing how many frames are wanted doesn't touch those already taken.
+pub fn State.set_goal(edit self, key: GoalKey, wanted: Size) {
+  if not @targets.has(key.target) { fail Refusal.no_target }
+  if @goals.update(key, goal => { goal.wanted = wanted }) { return }
+  if @goals.size() >= max_goals { fail Refusal.full }
+  @goals.insert(key, Goal { wanted })
 }
