@@ -9,6 +9,8 @@ pub type Bearing = Int where 0 <= it < full_turn
 // An angle above or below a circle: a declination, a latitude or an altitude.
 pub type Elevation = Int where -90 * degree <= it <= 90 * degree
 
+pub type Longitude = Int where -180 * degree <= it <= 180 * degree
+
 // Reads "-5.391" or "-05:23:28" as degrees.
 pub fn parse_degrees(word: Str) -> Int? { from_degrees(try parse_number(word)) }
 
