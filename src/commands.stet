@@ -7,6 +7,8 @@ import ./state { State }
 
 pub fn run(edit state: State, command: Command) -> Text {
   match command {
+    :set_site(site) => state.site = site
+    :set_outline(outline) => state.set_outline(outline)
     :set_target(name, coordinates) => state.set_target(name, coordinates)
     :drop_target(name) => state.drop_target(name)
     :set_goal(key, wanted) => state.set_goal(key, wanted)

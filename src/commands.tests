@@ -36,6 +36,12 @@ test "a malformed request is told what's wrong" {
   (line, refusal) = each(
     ("", "unknown"),
     ("targets", "unknown"),
+    ("SITE 91 0", "bad_angle"),
+    ("SITE 52 181", "bad_angle"),
+    ("HORIZON", "arguments"),
+    ("HORIZON 0 20", "bad_angle"),
+    ("HORIZON 361,20", "bad_angle"),
+    ("HORIZON 90,20 80,20", "unsorted"),
     ("TARGETS M81", "arguments"),
     ("TARGET M81 148", "arguments"),
     ("TARGET M81 360 0", "bad_angle"),
@@ -77,4 +83,10 @@ test "there's room for 10,000 goals, which can still be changed" {
   for seconds in 1..=10_000 { expect server.send("GOAL M81 L {seconds} 1") == "OK" }
   expect server.send("GOAL M81 R 60 1") == "ERR full"
   expect server.send("GOAL M81 L 60 2") == "OK"
+}
+
+test "an outline may have 4,000 points" {
+  var server = Server {}
+  expect server.send("HORIZON{" 10,20".repeat(4_000)}") == "OK"
+  expect server.send("HORIZON{" 10,20".repeat(4_001)}") == "ERR full"
 }

@@ -1,15 +1,20 @@
 // Parses a line into a request. README.md lists the commands.
-import ./angles { Elevation }
+import ./angles { Elevation, Longitude }
 import ./goals { GoalKey, Seconds }
+import ./horizon { Outline, Point, PointAzimuth }
 import ./names { Name }
 import ./refusal { Refusal }
-import ./sky { Coordinates }
+import ./sky { Coordinates, Site }
+
+const max_outline_points = 4_000
 
 pub type Request = query(Query) | command(Command)
 
 pub type Query = targets | goals
 
 pub type Command =
+  | set_site(Site)
+  | set_outline(Outline)
   | set_target(name: Name, coordinates: Coordinates)
   | drop_target(name: Name)
   | set_goal(key: GoalKey, wanted: Size)
@@ -19,6 +24,8 @@ pub fn parse(line: [u8]) -> Request {
   verb = words.first() else fail Refusal.unknown
   arguments = words[1..]
   match verb {
+    "SITE" => :command(:set_site(parse_site(arguments)))
+    "HORIZON" => :command(:set_outline(parse_outline(arguments)))
     "TARGET" => :command(parse_target(arguments))
     "DROP" => :command(:drop_target(parse_name(only_argument(arguments))))
     "GOAL" => :command(parse_goal(arguments))
@@ -36,6 +43,28 @@ fn without_arguments(arguments: [Str], take request: Request) -> Request {
 fn only_argument(arguments: [Str]) -> Str {
   [argument] = arguments else fail Refusal.arguments
   argument
+}
+
+fn parse_site(arguments: [Str]) -> Site {
+  [latitude, longitude] = arguments else fail Refusal.arguments
+  Site {
+    latitude: parse_elevation(latitude),
+    longitude: Longitude.of(parse_angle(longitude)) else fail Refusal.bad_angle,
+  }
+}
+
+fn parse_outline(arguments: [Str]) -> Outline {
+  if arguments.is_empty() { fail Refusal.arguments }
+  if arguments.size > max_outline_points { fail Refusal.full }
+  Outline.of(arguments.map(word => parse_point(word))) else fail Refusal.unsorted
+}
+
+fn parse_point(word: Str) -> Point {
+  [azimuth, altitude] = word.split(',').list() else fail Refusal.bad_angle
+  Point {
+    azimuth: PointAzimuth.of(parse_angle(azimuth)) else fail Refusal.bad_angle,
+    altitude: parse_elevation(altitude),
+  }
 }
 
 fn parse_target(arguments: [Str]) -> Command {

@@ -5,6 +5,7 @@ pub table Refusal | explanation: Str {
   bad_name        | "a name is one word of up to 64 bytes"
   bad_angle       | "an angle is malformed or out of range"
   bad_number      | "a number is malformed or out of range"
+  unsorted        | "the points have to be in order of azimuth"
   no_target       | "there's no such target"
   full            | "there's no room for more"
 }

@@ -2,14 +2,20 @@
 import server/saved_state
 import server/store
 import ./goals { Goal, GoalKey }
+import ./horizon { Outline }
 import ./names { Name }
 import ./refusal { Refusal }
-import ./sky { Coordinates }
+import ./sky { Coordinates, Site }
 
 const max_targets = 1_000
 const max_goals = 10_000
 
+// There's only one outline, but it has a table so that each change needn't copy it.
+const outline_key = 0
+
 pub type State {
+  pub site: Site? = none,
+  outlines: store.Table<Int, Outline> = store.Table(max_rows: 1),
   pub readonly targets: store.Table<Name, Coordinates> = store.Table(max_rows: max_targets),
   pub readonly goals: store.Table<GoalKey, Goal> = store.Table(max_rows: max_goals),
 }
@@ -23,6 +29,8 @@ pub fn State.new() -> State { State {} }
 pub State is saved_state.Stored {
   fn rules(_before: State, _after: State, edit _tx: saved_state.Tx) {}
 }
+
+pub fn State.set_outline(edit self, take outline: Outline) { @outlines.put(outline_key, outline) }
 
 pub fn State.set_target(edit self, name: Name, coordinates: Coordinates) {
   if @targets.size() >= max_targets and not @targets.has(name) { fail Refusal.full }

@@ -8,7 +8,7 @@ import ./protocol
 import ./refusal { Refusal }
 import ./state { database }
 
-const max_line_size = 4_096
+const max_line_size = 256 << 10  // A whole outline comes in one line.
 
 pub const options: listener.Options = listener.Options {
   idle_timeout: 25h,           // A script may be silent all night, while it waits for a target.
@@ -17,6 +17,7 @@ pub const options: listener.Options = listener.Options {
   request_read_timeout: 1m,
   shutdown_timeout: 4s,
   files_per_connection: 0,
+  memory_per_connection: 4 * max_line_size,
 }
 
 pub fn handle_connection(edit connection: listener.Connection) {
