@@ -1,0 +1,50 @@
+import ./angles { degree }
+import ./horizon { Point }
+
+const m42 = Coordinates { right_ascension: 83_822_083, declination: -5_391_111 }
+const polaris = Coordinates { right_ascension: 37_954_561, declination: 89_264_109 }
+
+// A wall 70 degrees high, with a gap from 150 to 210 degrees, and a chimney in the middle of that.
+const rooftops: List<(Int, Int)> = [
+  (150, 70),
+  (150, 20),
+  (175, 20),
+  (175, 70),
+  (185, 70),
+  (185, 20),
+  (210, 20),
+  (210, 70),
+]
+
+fn greenwich(outline: [(Int, Int)]) -> View {
+  points = outline.map(((az, alt)) => Point { azimuth: az * degree, altitude: alt * degree })
+  View {
+    site: Site { latitude: 51_480_000, longitude: 0 },
+    outline: Outline.of(points) else panic("the points are in order"),
+  }
+}
+
+fn at(clock: Str) -> Time {
+  times.parse("2027-01-{clock}Z") else panic("it's a valid time")
+}
+
+fn window(from: Str, until: Str) -> Window { Window { from: at(from), until: at(until) } }
+
+// A separate calculation has it hidden from 22:11 to 22:44, and again from 00:12.
+test "Orion is seen on each side of the chimney, as it crosses the meridian at 22:28" {
+  expect greenwich(rooftops).windows(m42, at("07T17:00:00"), at("08T06:00:00"))
+    == [window("07T20:44:00", "07T22:10:00"), window("07T22:45:00", "08T00:11:00")]
+}
+
+test "a window is cut to the times that were asked for" {
+  expect greenwich([(0, 20)]).windows(polaris, at("07T17:00:10"), at("07T17:00:20"))
+    == [window("07T17:00:10", "07T17:00:20")]
+}
+
+test "there's no window in the last seconds before a target is hidden" {
+  expect greenwich(rooftops).windows(m42, at("07T22:11:00"), at("07T22:30:00")) == []
+}
+
+test "a target that's always behind the wall has no window" {
+  expect greenwich(rooftops).windows(polaris, at("07T17:00:00"), at("08T17:00:00")) == []
+}
