@@ -1,32 +1,4 @@
-import ./angles { degree }
-import ./horizon { Point }
-
-const m42 = Coordinates { right_ascension: 83_822_083, declination: -5_391_111 }
-const polaris = Coordinates { right_ascension: 37_954_561, declination: 89_264_109 }
-
-// A wall 70 degrees high, with a gap from 150 to 210 degrees, and a chimney in the middle of that.
-const rooftops: List<(Int, Int)> = [
-  (150, 70),
-  (150, 20),
-  (175, 20),
-  (175, 70),
-  (185, 70),
-  (185, 20),
-  (210, 20),
-  (210, 70),
-]
-
-fn greenwich(outline: [(Int, Int)]) -> View {
-  points = outline.map(((az, alt)) => Point { azimuth: az * degree, altitude: alt * degree })
-  View {
-    site: Site { latitude: 51_480_000, longitude: 0 },
-    outline: Outline.of(points) else panic("the points are in order"),
-  }
-}
-
-fn at(clock: Str) -> Time {
-  times.parse("2027-01-{clock}Z") else panic("it's a valid time")
-}
+import ./backyard { at, greenwich, m42, polaris, rooftops }
 
 fn window(from: Str, until: Str) -> Window { Window { from: at(from), until: at(until) } }
 
