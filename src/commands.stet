@@ -4,14 +4,20 @@ import ./goals { Goal, GoalKey }
 import ./protocol { Command, Query }
 import ./sky { Coordinates }
 import ./state { State }
+import ./times { Time }
 
-pub fn run(edit state: State, command: Command) -> Text {
+pub fn run(edit state: State, command: Command, now: Time) -> Text {
   match command {
     :set_site(site) => state.site = site
     :set_outline(outline) => state.set_outline(outline)
     :set_target(name, coordinates) => state.set_target(name, coordinates)
     :drop_target(name) => state.drop_target(name)
     :set_goal(key, wanted) => state.set_goal(key, wanted)
+    :open_night(ends) => state.open_night(now, ends)
+    :close_night => state.close_night()
+    :set_cloudy(is_cloudy) => state.set_cloudy(is_cloudy)
+    :lose_focus => state.lose_focus()
+    :confirm_focus(filter) => state.confirm_focus(filter)
   }
 
   "OK"

@@ -1,7 +1,8 @@
+import ./backyard { at }
 import ./refusal { Refusal }
 
-// The server without its disk and its network.
-type Server { state: State = State.new() }
+// The server without its disk, its network and its clock.
+type Server { state: State = State.new(), now: Time = at("07T21:00:00") }
 
 // Returns the reply, without a refusal's explanation.
 fn Server.send(edit self, line: Str) -> Text {
@@ -13,7 +14,7 @@ fn Server.respond(edit self, line: Str) -> Text fails Refusal {
     :query(query) => answer(@state, query)
     :command(command) => {
       var draft = copy @state
-      reply = run(edit draft, command)
+      reply = run(edit draft, command, @now)
       @state = draft
       reply
     }
@@ -52,6 +53,11 @@ test "a malformed request is told what's wrong" {
     ("GOAL M81 L 300 -1", "bad_number"),
     ("GOAL M81 L 300 5", "no_target"),
     ("DROP M81", "no_target"),
+    ("OPEN dawn", "bad_time"),
+    ("CLOSE", "no_night"),
+    ("CLOUDS", "no_night"),
+    ("REFOCUS", "no_night"),
+    ("FOCUSED L", "no_night"),
   )
   var server = Server {}
   expect server.send(line) == "ERR {refusal}"
@@ -89,4 +95,27 @@ test "an outline may have 4,000 points" {
   var server = Server {}
   expect server.send("HORIZON{" 10,20".repeat(4_000)}") == "OK"
   expect server.send("HORIZON{" 10,20".repeat(4_001)}") == "ERR full"
+}
+
+test "a night needs both a site and an outline" {
+  var server = server_after([each("SITE 51.48 0", "HORIZON 0,20")])
+  expect server.send("OPEN 2027-01-08T06:00:00Z") == "ERR no_view"
+}
+
+test "a night ends within a day" {
+  var server = server_after(["SITE 51.48 0", "HORIZON 0,20"])
+  for end in ["2027-01-07T21:00:00Z", "2027-01-08T21:00:01Z", "9999-12-31T23:59:59Z"] {
+    expect server.send("OPEN {end}") == "ERR bad_end"
+  }
+
+  expect server.send("OPEN 2027-01-08T22:00:00+01:00") == "OK"
+}
+
+test "a night can be opened once the last one is closed or over" {
+  var server = server_after(["SITE 51.48 0", "HORIZON 0,20", "OPEN 2027-01-08T06:00:00Z"])
+  expect server.send("OPEN 2027-01-08T05:00:00Z") == "ERR night_open"
+  expect server.send("CLOSE") == "OK"
+  expect server.send("OPEN 2027-01-08T05:00:00Z") == "OK"
+  server.now = at("08T05:00:00")
+  expect server.send("OPEN 2027-01-09T05:00:00Z") == "OK"
 }

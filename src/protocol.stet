@@ -5,6 +5,7 @@ import ./horizon { Outline, Point, PointAzimuth }
 import ./names { Name }
 import ./refusal { Refusal }
 import ./sky { Coordinates, Site }
+import ./times { Time }
 
 const max_outline_points = 4_000
 
@@ -18,6 +19,11 @@ pub type Command =
   | set_target(name: Name, coordinates: Coordinates)
   | drop_target(name: Name)
   | set_goal(key: GoalKey, wanted: Size)
+  | open_night(ends: Time)
+  | close_night
+  | set_cloudy(Bool)
+  | lose_focus
+  | confirm_focus(filter: Name)
 
 pub fn parse(line: [u8]) -> Request {
   words = (line.utf8() else fail Refusal.unknown).words().list()
@@ -29,6 +35,12 @@ pub fn parse(line: [u8]) -> Request {
     "TARGET" => :command(parse_target(arguments))
     "DROP" => :command(:drop_target(parse_name(only_argument(arguments))))
     "GOAL" => :command(parse_goal(arguments))
+    "OPEN" => :command(:open_night(parse_time(only_argument(arguments))))
+    "CLOSE" => without_arguments(arguments, :command(:close_night))
+    "CLOUDS" => without_arguments(arguments, :command(:set_cloudy(true)))
+    "CLEAR" => without_arguments(arguments, :command(:set_cloudy(false)))
+    "REFOCUS" => without_arguments(arguments, :command(:lose_focus))
+    "FOCUSED" => :command(:confirm_focus(parse_name(only_argument(arguments))))
     "TARGETS" => without_arguments(arguments, :query(:targets))
     "GOALS" => without_arguments(arguments, :query(:goals))
     else => fail Refusal.unknown
@@ -87,6 +99,8 @@ fn parse_goal(arguments: [Str]) -> Command {
 }
 
 fn parse_number(word: Str) -> Int { word.parse_digits(10) else fail Refusal.bad_number }
+
+fn parse_time(word: Str) -> Time { times.parse(word) else fail Refusal.bad_time }
 
 fn parse_name(word: Str) -> Name { Name.of(word) else fail Refusal.bad_name }
 

@@ -7,6 +7,12 @@ pub table Refusal | explanation: Str {
   bad_number      | "a number is malformed or out of range"
   unsorted        | "the points have to be in order of azimuth"
   no_target       | "there's no such target"
+  bad_time        | "a time is written like 2027-01-08T06:00:00Z"
+  bad_end         | "a night has to end within the next 24 hours"
+  no_view         | "a night needs a SITE and a HORIZON"
+  no_night        | "no night is open"
+  night_open      | "a night is already open"
+  wrong_filter    | "that isn't the filter that was asked for"
   full            | "there's no room for more"
 }
 

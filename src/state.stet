@@ -4,8 +4,10 @@ import server/store
 import ./goals { Goal, GoalKey }
 import ./horizon { Outline }
 import ./names { Name }
+import ./night { Night }
 import ./refusal { Refusal }
 import ./sky { Coordinates, Site }
+import ./times { Time }
 
 const max_targets = 1_000
 const max_goals = 10_000
@@ -18,6 +20,7 @@ pub type State {
   outlines: store.Table<Int, Outline> = store.Table(max_rows: 1),
   pub readonly targets: store.Table<Name, Coordinates> = store.Table(max_rows: max_targets),
   pub readonly goals: store.Table<GoalKey, Goal> = store.Table(max_rows: max_goals),
+  pub readonly night: Night? = none,
 }
 
 pub State is store.Tables
@@ -29,6 +32,8 @@ pub fn State.new() -> State { State {} }
 pub State is saved_state.Stored {
   fn rules(_before: State, _after: State, edit _tx: saved_state.Tx) {}
 }
+
+// ## What the owner supplies
 
 pub fn State.set_outline(edit self, take outline: Outline) { @outlines.put(outline_key, outline) }
 
@@ -53,4 +58,29 @@ pub fn State.set_goal(edit self, key: GoalKey, wanted: Size) {
   if @goals.update(key, goal => { goal.wanted = wanted }) { return }
   if @goals.size() >= max_goals { fail Refusal.full }
   @goals.insert(key, Goal { wanted })
+}
+
+// ## The night
+
+// A night that has run out needn't be closed first.
+pub fn State.open_night(edit self, now: Time, ends: Time) {
+  if @site is none or not @outlines.has(outline_key) { fail Refusal.no_view }
+  if @night is some(night) and not night.is_over(now) { fail Refusal.night_open }
+  @night = Night.open(now, ends)
+}
+
+pub fn State.close_night(edit self) {
+  if @night is none { fail Refusal.no_night }
+  @night = none
+}
+
+pub fn State.set_cloudy(edit self, is_cloudy: Bool) { @night_to_edit().is_cloudy = is_cloudy }
+
+pub fn State.lose_focus(edit self) { @night_to_edit().lose_focus() }
+
+pub fn State.confirm_focus(edit self, filter: Name) { @night_to_edit().confirm_focus(filter) }
+
+fn State.night_to_edit(edit self) -> edit Night fails Refusal {
+  edit night = @night else fail Refusal.no_night
+  night
 }

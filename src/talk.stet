@@ -7,6 +7,7 @@ import ./commands
 import ./protocol
 import ./refusal { Refusal }
 import ./state { database }
+import ./times { Time }
 
 const max_line_size = 256 << 10  // A whole outline comes in one line.
 
@@ -43,8 +44,10 @@ pub fn handle_connection(edit connection: listener.Connection) {
 fn respond(line: [u8]) -> Text {
   match protocol.parse(line) {
     :query(query) => commands.answer(database.state(), query)
-    :command(command) =>
-      database.change(rules.no_caller(), (state, _) => commands.run(edit state, command))
+    :command(command) => database.change(rules.no_caller(), (state, tx) => {
+      now = Time.of(tx.now.seconds()) else panic("the clock is between 1970 and 9999")
+      commands.run(edit state, command, now)
+    })
   }
 }
 

@@ -1,0 +1,49 @@
+// One night at the telescope: when it ends, the weather, and the filter wheel.
+import server/store
+import ./names { Name }
+import ./refusal { Refusal }
+import ./times { Time }
+
+const max_night_seconds = 24 * 60 * 60
+
+pub type Night {
+  pub readonly ends: Time,
+  pub is_cloudy: Bool = false,
+  pub readonly filter: Name? = none,  // The one that the script was last told to put in.
+  pub readonly is_focused: Bool = false,
+}
+  // Only a confirmation brings focus, and it never carries over to another filter.
+  claim every method except [confirm_focus] {
+    if @is_focused { old @is_focused and @filter == old @filter }
+  }
+
+pub Night is store.Row
+
+pub fn Night.open(now: Time, ends: Time) -> Night {
+  claim succeeds == (now < ends <= now + 86_400)
+  claim if succeeds { result.ends == ends and not result.is_focused }
+
+  if not (now < ends <= now + max_night_seconds) { fail Refusal.bad_end }
+  Night { ends }
+}
+
+pub fn Night.is_over(self, now: Time) -> Bool { now >= @ends }
+
+pub fn Night.is_focused_with(self, filter: Name) -> Bool { @is_focused and @filter == filter }
+
+pub fn Night.change_filter(edit self, filter: Name) {
+  @filter = filter
+  @is_focused = false
+}
+
+pub fn Night.lose_focus(edit self) { @is_focused = false }
+
+// The script names the filter, so that a late confirmation of an earlier one can't count.
+pub fn Night.confirm_focus(edit self, filter: Name) {
+  claim succeeds == (old @filter == filter)
+  claim @filter == old @filter
+  claim @is_focused == (succeeds or old @is_focused)
+
+  if @filter != filter { fail Refusal.wrong_filter }
+  @is_focused = true
+}
