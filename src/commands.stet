@@ -3,7 +3,7 @@ import ./angles
 import ./goals { Goal, GoalKey }
 import ./protocol { Command, Query }
 import ./sky { Coordinates }
-import ./state { State }
+import ./state { Instruction, State }
 import ./times { Time }
 
 pub fn run(edit state: State, command: Command, now: Time) -> Text {
@@ -18,6 +18,8 @@ pub fn run(edit state: State, command: Command, now: Time) -> Text {
     :set_cloudy(is_cloudy) => state.set_cloudy(is_cloudy)
     :lose_focus => state.lose_focus()
     :confirm_focus(filter) => state.confirm_focus(filter)
+    :report(id, verdict) => state.report(id, verdict)
+    :next => return format_instruction(state.next(now))
   }
 
   "OK"
@@ -34,6 +36,20 @@ fn listing(lines: [Text]) -> Text {
   var reply = "OK {lines.size}"
   for line in lines { reply.add("\n{line}") }
   reply
+}
+
+fn format_instruction(instruction: Instruction) -> Text {
+  match instruction {
+    :expose(id, wish, start_by) => {
+      target = format_target(wish.goal.target, wish.coordinates)
+      "EXPOSE {id} {target} {wish.goal.filter} {wish.goal.seconds} {times.format(start_by)}"
+    }
+    :focus(wish) => "FOCUS {format_target(wish.goal.target, wish.coordinates)} {wish.goal.filter}"
+    :wait(until) => "WAIT {times.format(until)}"
+    :report(id) => "REPORT {id}"
+    :paused => "PAUSED"
+    :done => "DONE"
+  }
 }
 
 fn format_target(name: Str, at: Coordinates) -> Text {

@@ -9,3 +9,18 @@ pub data GoalKey { target: Name, filter: Name, seconds: Seconds }
 pub GoalKey is Ordered
 
 pub data Goal { wanted: Size, kept: Int = 0, spoiled: Int = 0 }
+
+pub fn Goal.is_finished(self) -> Bool { @kept >= @wanted }
+
+pub type FrameId = Int where it >= 1
+pub type Verdict = kept | spoiled
+
+// An exposure that was issued. It has no verdict until the script reports it.
+pub data Frame { id: FrameId, goal: GoalKey, verdict: Verdict? = none }
+
+pub fn Goal.record(edit self, verdict: Verdict) {
+  match verdict {
+    :kept => @kept += 1
+    :spoiled => @spoiled += 1
+  }
+}

@@ -1,6 +1,6 @@
 // Parses a line into a request. README.md lists the commands.
 import ./angles { Elevation, Longitude }
-import ./goals { GoalKey, Seconds }
+import ./goals { FrameId, GoalKey, Seconds, Verdict }
 import ./horizon { Outline, Point, PointAzimuth }
 import ./names { Name }
 import ./refusal { Refusal }
@@ -24,6 +24,8 @@ pub type Command =
   | set_cloudy(Bool)
   | lose_focus
   | confirm_focus(filter: Name)
+  | next
+  | report(id: FrameId, verdict: Verdict)
 
 pub fn parse(line: [u8]) -> Request {
   words = (line.utf8() else fail Refusal.unknown).words().list()
@@ -41,6 +43,9 @@ pub fn parse(line: [u8]) -> Request {
     "CLEAR" => without_arguments(arguments, :command(:set_cloudy(false)))
     "REFOCUS" => without_arguments(arguments, :command(:lose_focus))
     "FOCUSED" => :command(:confirm_focus(parse_name(only_argument(arguments))))
+    "NEXT" => without_arguments(arguments, :command(:next))
+    "KEPT" => :command(:report(parse_frame_id(only_argument(arguments)), :kept))
+    "SPOILED" => :command(:report(parse_frame_id(only_argument(arguments)), :spoiled))
     "TARGETS" => without_arguments(arguments, :query(:targets))
     "GOALS" => without_arguments(arguments, :query(:goals))
     else => fail Refusal.unknown
@@ -99,6 +104,10 @@ fn parse_goal(arguments: [Str]) -> Command {
 }
 
 fn parse_number(word: Str) -> Int { word.parse_digits(10) else fail Refusal.bad_number }
+
+fn parse_frame_id(word: Str) -> FrameId {
+  FrameId.of(parse_number(word)) else fail Refusal.bad_number
+}
 
 fn parse_time(word: Str) -> Time { times.parse(word) else fail Refusal.bad_time }
 

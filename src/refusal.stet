@@ -13,6 +13,9 @@ pub table Refusal | explanation: Str {
   no_night        | "no night is open"
   night_open      | "a night is already open"
   wrong_filter    | "that isn't the filter that was asked for"
+  no_frame        | "no exposure has that number"
+  reported        | "that frame has already been reported"
+  unreported      | "one of that target's frames hasn't been reported"
   full            | "there's no room for more"
 }
 
