@@ -3,10 +3,26 @@ import ./angles
 import ./goals { Goal, GoalKey }
 import ./protocol { Command, Query }
 import ./sky { Coordinates }
-import ./state { Instruction, State }
+import ./state { Instruction, State, frames_are_in_order, totals_are_earned }
 import ./times { Time }
 
 pub fn run(edit state: State, command: Command, now: Time) -> Text {
+  claim if succeeds {
+    totals_are_earned(old state, state) and frames_are_in_order(old state, state)
+  }
+
+  // A frame gets only the verdict that the script gave it.
+  claim if state.last_frame is some(frame) and frame.verdict is some(verdict) {
+    state.last_frame == old state.last_frame or command == :report(frame.id, verdict)
+  }
+
+  // No command but FOCUSED brings a filter into focus.
+  claim if state.night is some(night) and night.is_focused {
+    old state.night is some(before)
+      and before.filter == night.filter
+      and (before.is_focused or (command is :confirm_focus(filter) and night.filter == filter))
+  }
+
   match command {
     :set_site(site) => state.site = site
     :set_outline(outline) => state.set_outline(outline)

@@ -9,7 +9,7 @@ import ./planner { Wish }
 import ./refusal { Refusal }
 import ./sky { Coordinates, Site }
 import ./times { Time }
-import ./view { View }
+import ./view { View, Window }
 
 const max_targets = 1_000
 const max_goals = 10_000
@@ -35,7 +35,48 @@ pub const database = saved_state.Database<State>.new()
 pub fn State.new() -> State { State {} }
 
 pub State is saved_state.Stored {
-  fn rules(_before: State, _after: State, edit _tx: saved_state.Tx) {}
+  // This runs after every change, and nothing is saved if a rule is broken.
+  fn rules(before: State, after: State, edit tx: saved_state.Tx) {
+    kept_totals =
+      tx.keeps_rule("only a kept frame changes a total", totals_are_earned(before, after))
+    proved require kept_totals
+
+    kept_frames = tx.keeps_rule(
+      "a frame is issued in focus, and then reported once",
+      frames_are_in_order(before, after),
+    )
+    proved require kept_frames
+  }
+}
+
+// A total goes away only with its target.
+pub fn totals_are_earned(before: State, after: State) -> Bool {
+  after.goals.all_changes(before.goals, (key, old_goal, new_goal) => {
+    goal = new_goal else return not after.targets.has(key.target)
+    earned = if keeps_frame_for(key, before.last_frame, after.last_frame) { 1 } else { 0 }
+    i128(goal.kept) == i128(old_goal?.kept else 0) + earned
+  })
+}
+
+fn keeps_frame_for(key: GoalKey, before: Frame?, after: Frame?) -> Bool {
+  before is some(frame)
+    and frame.goal == key
+    and frame.verdict is none
+    and after == Frame { ..frame, verdict: :kept }
+}
+
+pub fn frames_are_in_order(before: State, after: State) -> Bool {
+  if after.last_frame == before.last_frame { return true }
+  frame = after.last_frame else return false
+  if before.last_frame is some(last) and last.verdict is none {
+    return frame.id == last.id and frame.goal == last.goal
+  }
+
+  frame.id > (before.last_frame?.id else 0)
+    and frame.verdict is none
+    and before.night is some(night)
+    and night.is_focused
+    and night.filter == frame.goal.filter
 }
 
 // ## What the owner supplies
@@ -103,6 +144,70 @@ pub type Instruction =
   | done
 
 pub fn State.next(edit self, now: Time) -> Instruction {
+  // The saved target clears the saved outline, whenever the exposure begins up to `start_by`.
+  claim if succeeds and result is :expose(_, wish, start_by) {
+    @targets.row(wish.goal.target) == wish.coordinates
+      and now + 30 <= start_by
+      and @site is some(site)
+      and @outlines.row(outline_key) is some(outline)
+      and View { site, outline }.shows_throughout(
+        wish.coordinates,
+        now,
+        start_by + wish.goal.seconds,
+      )
+  }
+
+  // It's in focus, under a clear sky, and over before the night is.
+  claim if succeeds and result is :expose(_, wish, start_by) {
+    old @night is some(night)
+      and night.filter == wish.goal.filter
+      and night.is_focused
+      and not night.is_cloudy
+      and start_by + wish.goal.seconds <= night.ends
+  }
+
+  // It's for a goal that needs it, and it's the frame that a report will count.
+  claim if succeeds and result is :expose(id, wish, _) {
+    @goals.row(wish.goal) is some(goal)
+      and goal.kept < goal.wanted
+      and @last_frame == Frame { id, goal: wish.goal }
+  }
+
+  // Nothing that could be shot now disappears sooner.
+  claim if succeeds and result is :expose(_, wish, start_by) and @night is some(night) {
+    every rival in @wishes() {
+      planner.is_soonest(
+        Window { from: now, until: start_by + wish.goal.seconds },
+        @view().windows(rival.coordinates, now, night.ends),
+        rival.goal.seconds,
+      )
+    }
+  }
+
+  // The script isn't left idle while a frame would fit.
+  claim if succeeds and result is :wait(_) | :done and @night is some(night) and now < night.ends {
+    every wish in @wishes() {
+      every window in @view().windows(wish.coordinates, now, night.ends) {
+        if window.from + 30 + wish.goal.seconds <= window.until {
+          result is :wait(until) and now < until <= window.from
+        }
+      }
+    }
+  }
+
+  // Asking for a filter takes away the focus.
+  claim if succeeds and result is :focus(wish) {
+    @night is some(night) and night.filter == wish.goal.filter and not night.is_focused
+  }
+
+  claim if succeeds { frames_are_in_order(old self, self) }
+  claim @last_frame == old @last_frame or @unreported_frame() is not none
+
+  // Asking for work never changes a total.
+  claim identical(self, State { ..old self, night: @night, last_frame: @last_frame })
+
+  claim if @night is some(night) and night.is_focused { @night == old @night }
+
   // An offer is never repeated, since its target may have gone behind a roof since then.
   if @unreported_frame() is some(frame) { return :report(frame.id) }
 
@@ -125,6 +230,20 @@ pub fn State.next(edit self, now: Time) -> Instruction {
 }
 
 pub fn State.report(edit self, id: FrameId, verdict: Verdict) {
+  // The first report of a frame is always taken, and adds one to its goal if it was kept.
+  claim if old @last_frame is some(frame) and frame.id == id and frame.verdict is none {
+    succeeds
+      and (old @goals).row(frame.goal) is some(before)
+      and @goals.row(frame.goal)?.kept == before.kept + if verdict is :kept { 1 } else { 0 }
+  }
+
+  // Any other report changes nothing.
+  claim if old @last_frame is some(frame) and frame.id == id and frame.verdict is none {
+    @last_frame == Frame { ..frame, verdict } and @goals.differs_only_at(old @goals, frame.goal)
+  } else {
+    identical(self, old self)
+  }
+
   frame = @last_frame else fail Refusal.no_frame
   if id > frame.id { fail Refusal.no_frame }
   if id == frame.id and frame.verdict == verdict { return }  // The script missed the first reply.
@@ -149,12 +268,28 @@ fn State.view(self) -> View {
 
 // The unfinished goals, in order of target, filter and length.
 fn State.wishes(self) -> List<Wish> {
+  claim every wish in result { @wants(wish) }
+  claim every (key, goal) in @goals.entries() {
+    goal.kept >= goal.wanted or any wish in result { wish.goal == key }
+  }
+
   var wishes = List<Wish>()
-  for (key, goal) in @goals.all().to_list() {
+  rows = @goals.all().to_list()
+  for done, (key, goal) in rows {
+    invariant every i in 0..done {
+      rows[i].1.is_finished() or any wish in wishes { wish.goal == rows[i].0 }
+    }
+
     if goal.is_finished() { continue }
     coordinates = @targets.get(key.target) else panic("a goal is dropped with its target")
     wishes.push(Wish { goal: key, coordinates })
   }
 
   wishes
+}
+
+spec fn State.wants(self, wish: Wish) -> Bool {
+  @goals.row(wish.goal) is some(goal)
+    and goal.kept < goal.wanted
+    and @targets.row(wish.goal.target) == wish.coordinates
 }

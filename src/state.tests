@@ -1,0 +1,61 @@
+// These tests break each rule in `State.rules` on purpose, which the commands never do.
+import ./backyard { at, greenwich, m42, rooftops }
+
+const luminance = GoalKey { target: "M42", filter: "L", seconds: 60 }
+
+// The script has focused through L, and been given frame 1.
+fn exposing() -> State {
+  view = greenwich(rooftops)
+  now = at("07T21:00:00")
+  var state = State { site: view.site }
+  state.set_outline(view.outline)
+  state.set_target("M42", m42)
+  state.set_goal(luminance, 5)
+  state.open_night(now, now + 3_600)
+  expect state.next(now) is :focus(_)
+  state.confirm_focus("L")
+  expect state.next(now) is :expose(1, _, _)
+  state
+}
+
+fn is_allowed(before: State, make_edit: fn(edit State) fails Refusal) -> Bool {
+  var after = copy before, tx = saved_state.fake_tx("", Moment.epoch())
+  make_edit(edit after)
+  saved_state.run_rules(before, after, edit tx)
+  tx.broken_rule is none
+}
+
+fn State.set_kept(edit self, kept: Int) { @goals.put(luminance, Goal { wanted: 5, kept }) }
+
+test "a total grows only by a frame that's kept" {
+  expect is_allowed(exposing(), state => state.report(1, :kept))
+  expect not is_allowed(exposing(), state => state.set_kept(1))
+  (verdict, kept) = each((Verdict.spoiled, 1), (Verdict.kept, 2))
+  expect not is_allowed(exposing(), state => {
+    state.report(1, verdict)
+    state.set_kept(kept)
+  })
+}
+
+test "a total isn't lost or reset" {
+  var before = exposing()
+  before.report(1, :kept)
+  expect is_allowed(before, state => state.drop_target("M42"))
+  expect not is_allowed(before, state => state.set_kept(0))
+  expect not is_allowed(before, state => state.goals.remove(luminance))
+}
+
+test "a frame isn't issued out of turn or out of focus" {
+  second = Frame { id: 2, goal: luminance }
+  red = Frame { id: 2, goal: GoalKey { ..luminance, filter: "R" } }
+  var before = exposing()
+  expect not is_allowed(before, state => { state.last_frame = second })
+
+  before.report(1, :spoiled)
+  expect is_allowed(before, state => { state.last_frame = second })
+  expect not is_allowed(before, state => { state.last_frame = red })
+  expect not is_allowed(before, state => { state.last_frame = Frame { ..second, id: 1 } })
+
+  before.lose_focus()
+  expect not is_allowed(before, state => { state.last_frame = second })
+}
