@@ -1,0 +1,187 @@
+// Plays random nights through the protocol, and judges each reply by a slow model of the README.
+// The model shares only `sky.direction` with the server, which has tests of its own.
+import sim
+import ./backyard { at }
+import ./commands
+import ./protocol
+import ./sky { Coordinates, Site }
+import ./state { State }
+import ./times { Time }
+
+// Stars that cross the southern sky one after another, in whole degrees.
+const stars: [(Str, Int, Int); 3] = [("a", 70, 10), ("b", 84, -5), ("c", 100, 30)]
+
+data ModelGoal {
+  star: Size,
+  filter: Text,
+  seconds: Int,
+  wanted: Int,
+  kept: Int = 0,
+  spoiled: Int = 0,
+}
+
+type Model {
+  server: State = State.new(),
+  now: Time,
+  ends: Time = 0,
+  outline: List<(Int, Int)> = [],
+  goals: List<ModelGoal> = [],  // In the order that GOALS lists them.
+  filter: Text = "",
+  is_focused: Bool = false,
+  is_cloudy: Bool = false,
+  frames: Int = 0,
+}
+
+fn Model.send(edit self, line: Str) -> Text {
+  match protocol.parse(line) {
+    :query(query) => commands.answer(@server, query)
+    :command(command) => commands.run(edit @server, command, @now)
+  }
+}
+
+fn Model.tell(edit self, line: Str) { expect @send(line) == "OK" }
+
+// A jagged skyline, with a point every 10 degrees.
+fn Model.draw_outline(edit self) {
+  @outline = List.filled_by(37, i => (i * 10, if i % 36 == 0 { 20 } else { Sim.below(55) }))
+  @tell("HORIZON {@outline.map(((azimuth, altitude)) => "{azimuth},{altitude}").join(" ")}")
+}
+
+fn Model.open_night(edit self) {
+  @ends = @now + 1 + Sim.below(9_000)
+  (@filter, @is_focused, @is_cloudy) = ("", false, false)
+  @tell("OPEN {times.format(@ends)}")
+}
+
+fn Model.is_in_view(self, star: Size, minute: Int) -> Bool {
+  (_, ra, dec) = stars[star]
+  seen = sky.direction(
+    Site { latitude: 51_480_000, longitude: 0 },
+    Coordinates { right_ascension: ra * 1_000_000, declination: dec * 1_000_000 },
+    Moment.from_seconds(minute * 60),
+  )
+  (_, left) = @outline[seen.azimuth / 10_000_000]
+  (_, right) = @outline[seen.azimuth / 10_000_000 + 1]
+  seen.altitude * 10 > left * 10_000_000 + (right - left) * (seen.azimuth % 10_000_000)
+}
+
+// The last checked minute before the star is hidden, or else the end of the night.
+fn Model.in_view_until(self, star: Size, from: Int) -> Int {
+  for minute in from / 60..=@ends.ceil_div(60) {
+    if not @is_in_view(star, minute) { return (minute - 1) * 60 }
+  }
+
+  @ends
+}
+
+fn Model.fits(self, goal: ModelGoal, from: Int) -> Bool {
+  goal.kept < goal.wanted and from + 30 + goal.seconds <= @in_view_until(goal.star, from)
+}
+
+// Returns the position of the goal to shoot now.
+fn Model.choice(self) -> Int? {
+  List
+    .filled_by(@goals.size, i => i)
+    .filter(i => @fits(@goals[i], @now))
+    .min_by(i => (@in_view_until(@goals[i].star, @now), @goals[i].filter != @filter))
+}
+
+fn Model.idle_reply(self) -> Text {
+  for minute in @now / 60 + 1..=@ends / 60 {
+    if @goals.any(goal => @fits(goal, minute * 60)) { return "WAIT {times.format(minute * 60)}" }
+  }
+
+  "DONE"
+}
+
+fn Model.ask_for_work(edit self) {
+  reply = @send("NEXT")
+  if @now >= @ends or @is_cloudy {
+    expect reply == if @now >= @ends { "DONE" } else { "PAUSED" }
+    return
+  }
+
+  index = @choice() else {
+    expect reply == @idle_reply()
+    if reply.strip_prefix("WAIT ") is some(until) { @now = times.parse(until) else panic("a time") }
+    return
+  }
+
+  goal = copy @goals[index]
+  (name, ra, dec) = stars[goal.star]
+  if not @is_focused or @filter != goal.filter {
+    expect reply == "FOCUS {name} {ra} {dec} {goal.filter}"
+    (@filter, @is_focused) = (copy goal.filter, Sim.below(5) > 0)
+    if @is_focused { @tell("FOCUSED {goal.filter}") }
+    @now += Sim.below(120)
+    return
+  }
+
+  @frames += 1
+  start_by = times.format(@in_view_until(goal.star, @now) - goal.seconds)
+  expect reply == "EXPOSE {@frames} {name} {ra} {dec} {goal.filter} {goal.seconds} {start_by}"
+  @now += goal.seconds + Sim.below(30)
+  @report(index)
+}
+
+fn Model.report(edit self, index: Int) {
+  expect @send("NEXT") == "REPORT {@frames}"
+  is_kept = Sim.below(3) > 0
+  for _ in 0..=Sim.below(2) {
+    @tell("{if is_kept { "KEPT" } else { "SPOILED" }} {@frames}")
+  }
+
+  if is_kept { @goals[index].kept += 1 } else { @goals[index].spoiled += 1 }
+}
+
+fn Model.set_goal(edit self, index: Int) {
+  @goals[index].wanted = Sim.below(4)
+  goal = copy @goals[index]
+  @tell("GOAL {stars[goal.star].0} {goal.filter} {goal.seconds} {goal.wanted}")
+}
+
+fn Model.take_step(edit self) {
+  match Sim.below(20) {
+    0 => @draw_outline()
+    1 => @set_goal(Sim.below(@goals.size))
+    2 => @now += Sim.below(900)
+    3 => {
+      @is_focused = false
+      @tell("REFOCUS")
+    }
+    4 | 5 | 6 => {
+      @is_cloudy = Sim.below(3) == 0
+      @tell(if @is_cloudy { "CLOUDS" } else { "CLEAR" })
+    }
+    else => @ask_for_work()
+  }
+}
+
+test "two nights go as the model says" {
+  simulate(() => {
+    var model = Model { now: at("07T20:00:00") + Sim.below(7_200) }
+    model.tell("SITE 51.48 0")
+    model.draw_outline()
+    for star, (name, ra, dec) in stars {
+      model.tell("TARGET {name} {ra} {dec}")
+      for filter in ["Ha", "L"] {
+        model.goals.push(ModelGoal { star, filter, seconds: 1 + Sim.below(600), wanted: 0 })
+        model.set_goal(model.goals.size - 1)
+      }
+    }
+
+    for _ in 0..2 {
+      dusk = model.now
+      model.open_night()
+      for _ in 0..25 { model.take_step() }
+      model.tell("CLOSE")
+      model.now = dusk + 86_400
+    }
+
+    totals = model.goals.map(goal => {
+      "{stars[goal.star].0} {goal.filter} {goal.seconds} {goal.wanted} {goal.kept} {goal.spoiled}"
+    })
+
+    expect model.send("GOALS") == "OK 6\n{totals.join("\n")}"
+  })
+}
