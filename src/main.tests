@@ -1,5 +1,9 @@
 // These tests run the real main on a simulated network, disk and clock.
-import server/scenarios { checkpoint, power_loss, send_sigterm, start, write_bytes }
+import tasks
+import time
+import server/scenarios {
+  checkpoint, move_clock, power_loss, send_sigterm, set_disk_fault, start, wait, write_bytes,
+}
 
 with scenarios
 
@@ -37,5 +41,117 @@ test "a shutdown doesn't wait for an idle script" {
     send_sigterm()
     expect since.exit_codes() == [0]
     expect checkpoint().at - since.at < 1000
+  })
+}
+
+test "a line that's too long isn't run" {
+  with_server(() => {
+    expect send("script", "TARGET M81 0 0{" ".repeat(256 << 10)}")
+      == "ERR long the line is too long"
+    expect send("owner", "TARGETS") == "OK 0"
+  })
+}
+
+// Polaris is in view whatever the simulated clock says.
+fn set_up_backyard() {
+  for line in ["SITE 51.48 0", "HORIZON 0,20", "TARGET Polaris 38 89.3", "GOAL Polaris L 600 2"] {
+    expect send("owner", line) == "OK"
+  }
+}
+
+fn open_and_focus(connection: Str) {
+  expect send(connection, "OPEN {time.format(Clock.now() + 8h)}") == "OK"
+  expect send(connection, "NEXT") == "FOCUS Polaris 38 89.3 L"
+  expect send(connection, "FOCUSED L") == "OK"
+}
+
+fn is_frame(reply: Str, id: Int) -> Bool { reply.starts_with("EXPOSE {id} Polaris 38 89.3 L 600 ") }
+
+test "an unfinished total carries through a power failure into the next night" {
+  with_server(() => {
+    set_up_backyard()
+    open_and_focus("monday")
+    expect is_frame(send("monday", "NEXT"), 1)
+    wait(11m)  // The connection stays open through a long exposure.
+    expect send("monday", "KEPT 1") == "OK"
+
+    power_loss()
+    move_clock(24h)
+    start([])
+    expect send("tuesday", "NEXT") == "DONE"
+    open_and_focus("tuesday")
+    expect is_frame(send("tuesday", "NEXT"), 2)
+    expect send("tuesday", "KEPT 2") == "OK"
+    expect send("tuesday", "NEXT") == "DONE"
+    expect send("tuesday", "GOALS") == "OK 1\nPolaris L 600 2 2 0"
+  })
+}
+
+test "a restart doesn't forget that the filter was changed" {
+  with_server(() => {
+    set_up_backyard()
+    open_and_focus("before")
+    for line in ["GOAL Polaris L 600 0", "GOAL Polaris R 600 1"] {
+      expect send("owner", line) == "OK"
+    }
+
+    expect send("before", "NEXT") == "FOCUS Polaris 38 89.3 R"
+
+    power_loss()
+    start([])
+    expect send("after", "GOAL Polaris L 600 2") == "OK"
+    expect send("after", "GOAL Polaris R 600 0") == "OK"
+    expect send("after", "NEXT") == "FOCUS Polaris 38 89.3 L"
+  })
+}
+
+test "of several scripts that ask at once, only one gets an exposure" {
+  with_server(() => {
+    set_up_backyard()
+    open_and_focus("owner")
+    replies = simulate(only: [], () => tasks.map_index(3, i => send("script-{i}", "NEXT"))).sorted()
+    expect is_frame(replies[0], 1)
+    expect replies[1..] == ["REPORT 1", "REPORT 1"]
+  })
+}
+
+test "of two verdicts that arrive at once, only the one that's confirmed counts" {
+  with_server(() => {
+    set_up_backyard()
+    open_and_focus("owner")
+    expect is_frame(send("owner", "NEXT"), 1)
+    replies =
+      simulate(only: [], () => tasks.map(["KEPT", "SPOILED"], word => send(word, "{word} 1")))
+    expect replies.sorted() == ["ERR reported that frame has already been reported", "OK"]
+    totals = if replies[0] == "OK" { "1 0" } else { "0 1" }
+    expect send("owner", "GOALS") == "OK 1\nPolaris L 600 2 {totals}"
+  })
+}
+
+test "an exposure that can't be saved isn't offered" {
+  with_server(() => {
+    set_up_backyard()
+    open_and_focus("before")
+    set_disk_fault(:full)
+    expect send("before", "NEXT") == "ERR down the change may not have been saved"
+    set_disk_fault(:ok)
+    expect is_frame(send("after", "NEXT"), 1)
+  })
+}
+
+// This runs many times, with a crash, a power loss or a bad disk at each write in turn.
+test "whatever fails, a confirmed frame is kept, and a repeated report counts once" {
+  with_server(() => {
+    set_up_backyard()
+    open_and_focus("before")
+    expect is_frame(send("before", "NEXT"), 1)
+    reply = simulate(() => send("before", "KEPT 1"))
+
+    counted_once = "OK 1\nPolaris L 600 2 1 0"
+    if reply == "OK" { expect send("after", "GOALS") == counted_once }
+    expect send("after", "KEPT 1") == "OK"
+    power_loss()
+    start([])
+    expect send("later", "GOALS") == counted_once
   })
 }
