@@ -1,0 +1,85 @@
+#!/usr/bin/env python3
+"""Runs the built server on real sockets: the largest plan that it allows, a kill and a shutdown."""
+import os
+import socket
+import subprocess
+import time
+from contextlib import contextmanager
+from datetime import datetime, timedelta, timezone
+
+PORT = int(os.environ["PORT"])
+
+
+class Client:
+    def __init__(self):
+        self.file = socket.create_connection(("127.0.0.1", PORT), timeout=60).makefile("rw")
+
+    def read(self):
+        return self.file.readline().rstrip("\n")
+
+    def ask(self, line):
+        print(line, file=self.file, flush=True)
+        return self.read()
+
+    def expect(self, line, reply="OK"):
+        got = self.ask(line)
+        assert got == reply, f"{line[:80]} gave {got!r}"
+
+    def listing(self, line):
+        count = int(self.ask(line).removeprefix("OK "))
+        return [self.read() for _ in range(count)]
+
+
+@contextmanager
+def running_server():
+    server = subprocess.Popen([os.environ["PROGRAM"], "--port", str(PORT)], stdout=subprocess.PIPE)
+    try:
+        assert server.stdout.readline().startswith(b"listening on"), "the server didn't start"
+        yield server
+    finally:
+        server.kill()
+        server.wait()
+
+
+def load_largest_plan(client):
+    """Every target stays in view for the whole of the longest night, so every minute is checked."""
+    client.expect("SITE 51.48 0")
+    points = (f"{i * 0.09:.15f},{10 + i % 7:.15f}" for i in range(4000))
+    client.expect("HORIZON " + " ".join(points))
+    for target in range(1000):
+        client.expect(f"TARGET {target:064} {target * 0.36} 80")
+        for band in range(10):
+            client.expect(f"GOAL {target:064} {band:064} 300 2")
+
+    ends = datetime.now(timezone.utc) + timedelta(hours=23, minutes=59)
+    client.expect(f"OPEN {ends.isoformat()}")
+
+
+first = f"{0:064}"  # The name of the first target, and of the first filter.
+
+with running_server():
+    script = Client()
+    load_largest_plan(script)
+    script.expect("NEXT", f"FOCUS {first} 0 80 {first}")
+    script.expect(f"FOCUSED {first}")
+
+    began = time.monotonic()
+    offer = script.ask("NEXT")
+    seconds = time.monotonic() - began
+    print(f"NEXT took {seconds:.2f} s")
+    assert offer.startswith(f"EXPOSE 1 {first} 0 80 {first} 300 "), offer
+    assert seconds < 10, "that's too much of the 30 s that a script has to start"
+    script.expect("KEPT 1")
+
+with running_server() as server:
+    owners = [Client() for _ in range(20)]
+    for owner in owners:
+        goals = owner.listing("GOALS")
+        assert len(goals) == 10_000 and goals[0] == f"{first} {first} 300 2 1 0", goals[0]
+
+    assert len(owners[0].listing("TARGETS")) == 1000
+    owners[0].expect(f"DROP {first}")
+    assert len(owners[1].listing("GOALS")) == 9990
+
+    server.terminate()
+    assert server.wait(10) == 0, "the server didn't stop cleanly"
