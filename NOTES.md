@@ -12,3 +12,16 @@
 4. I get no exposure while I'm paused, none that runs past the end of the night, and none for a goal that's finished.
 5. Of the targets that I could shoot now, I get the one that disappears first, and I'm not left idle while there is one.
 6. A total that the server has confirmed is still there the next night, even after a crash.
+
+## Other rules
+- There's one telescope and one night, which every connection shares. A night, its focus and its clouds outlast a dropped connection and a restart. A script that has moved the filter wheel by itself should send `REFOCUS`.
+- Each night begins clear and out of focus. One that has run out needn't be closed before the next is opened.
+- An unreported frame outlasts its night, and its target can't be dropped until it's reported.
+- A report is taken at the script's word, even if it comes too soon for the exposure to have finished. It can't be changed, so to replace a frame that you reject later, raise the goal's count.
+- If targets disappear at the same time, or last until the night ends, the filter in place goes first. After that it's by target, filter and length, in order of their bytes and seconds.
+- No time is set aside for focusing. If a target's window closes meanwhile, the next `NEXT` chooses again.
+- A target that's exactly on the outline is hidden.
+- Each length of exposure is a goal of its own, in whole seconds up to a day.
+- Correcting a target's coordinates keeps its totals. Changes to the site, the outline, targets and goals apply from the next `NEXT`.
+- A name is one word of up to 64 bytes, and `Ha` isn't `ha`.
+- A connection may be silent for 25 hours, unless the server needs its place for another.
