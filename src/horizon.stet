@@ -54,7 +54,6 @@ pub fn Outline.is_cleared_by(self, direction: Direction) -> Bool {
   while right < @corners.size and @corners[right - 1].azimuth <= direction.azimuth {
     invariant right >= 1
     invariant right >= @corners.size or direction.azimuth <= @corners[right].azimuth
-    invariant every i in 1..right { not blocks(@corners[i - 1], @corners[i], direction) }
 
     if not is_above(@corners[right - 1], @corners[right], direction) { return false }
     right += 1

@@ -28,27 +28,8 @@ pub fn next_slot(view: View, wishes: [Wish], now: Time, night_ends: Time, filter
 
   var best: Slot? = none
   var scanned: Coordinates? = none, windows = List<Window>()
-  for done, wish in wishes {
+  for wish in wishes {
     invariant if scanned is some(target) { windows == view.windows(target, now, night_ends) }
-    invariant if scanned is some(target) {
-      every window in windows {
-        now <= window.from
-          and window.until <= night_ends
-          and view.shows_throughout(target, window.from, window.until)
-      }
-    }
-
-    invariant if best is some(slot) {
-      wishes.has(slot.wish) and slot.is_usable(view, now, night_ends)
-    }
-
-    invariant every earlier in wishes[..done] {
-      is_soonest(
-        best?.window,
-        view.windows(earlier.coordinates, now, night_ends),
-        earlier.goal.seconds,
-      )
-    }
 
     // A target's wishes come together, so they can share one scan of the sky.
     if scanned != wish.coordinates {

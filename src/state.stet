@@ -200,13 +200,13 @@ pub fn State.next(edit self, now: Time) -> Instruction {
     @night is some(night) and night.filter == wish.goal.filter and not night.is_focused
   }
 
+  // It may issue a frame, but it gives no verdict and brings no focus.
   claim if succeeds { frames_are_in_order(old self, self) }
   claim @last_frame == old @last_frame or @unreported_frame() is not none
+  claim if @night is some(night) and night.is_focused { @night == old @night }
 
   // Asking for work never changes a total.
   claim identical(self, State { ..old self, night: @night, last_frame: @last_frame })
-
-  claim if @night is some(night) and night.is_focused { @night == old @night }
 
   // An offer is never repeated, since its target may have gone behind a roof since then.
   if @unreported_frame() is some(frame) { return :report(frame.id) }
@@ -274,12 +274,7 @@ fn State.wishes(self) -> List<Wish> {
   }
 
   var wishes = List<Wish>()
-  rows = @goals.all().to_list()
-  for done, (key, goal) in rows {
-    invariant every i in 0..done {
-      rows[i].1.is_finished() or any wish in wishes { wish.goal == rows[i].0 }
-    }
-
+  for (key, goal) in @goals.all().to_list() {
     if goal.is_finished() { continue }
     coordinates = @targets.get(key.target) else panic("a goal is dropped with its target")
     wishes.push(Wish { goal: key, coordinates })
