@@ -74,5 +74,5 @@ The proofs are about requests once they're parsed, and replies before they're wo
 ## What's only tested
 - The astronomy that computes a direction, against published examples. It allows for precession, but not refraction.
 - That the saved outline is the one that you sent, and the rest of the parsing and wording.
-- That no window is missed, how ties are broken, and that pauses last until they're ended. Random nights are compared with a slow model.
+- That no window is missed, that an exposure does follow a confirmed focus, how ties are broken, and that `CLOUDS` and `REFOCUS` begin a pause. Random nights are compared with a slow model.
 - That confirmed totals survive crashes, power failures and a bad disk, and that scripts can't race each other.
