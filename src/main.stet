@@ -7,6 +7,7 @@ import system
 import tasks
 import server/listener
 import server/saved_state
+import ./commands
 import ./state { database }
 import ./talk
 
@@ -14,6 +15,10 @@ data Options is cli.Cli {
   port: net.Port,   // where to listen, on this machine
   data: cli.File?,  // the folder for the targets and totals (data by default)
 }
+
+// There's one way to change what's saved, so that the claims on that way cover every change.
+claim never uses saved_state.Database.change except [talk.respond]
+claim never uses commands.run except [talk.respond]
 
 fn main() {
   system.private_file_modes()  // The data says where the owner lives.

@@ -67,6 +67,28 @@ fn open_and_focus(connection: Str) {
 
 fn is_frame(reply: Str, id: Int) -> Bool { reply.starts_with("EXPOSE {id} Polaris 38 89.3 L 600 ") }
 
+fn set_clock(to: Str) {
+  move_clock((time.parse(to) else panic("it's a valid time")) - Clock.now())
+}
+
+// The night's end leaves room for a frame that starts by 21:01:15.
+test "the 30 seconds before start-by are counted from the second of the request" {
+  (asked_at, reply) = each(
+    ("21:00:45.0", "EXPOSE 1 Polaris 38 89.3 L 600 2027-01-07T21:01:15Z"),
+    ("21:00:45.9", "EXPOSE 1 Polaris 38 89.3 L 600 2027-01-07T21:01:15Z"),
+    ("21:00:46.0", "DONE"),
+  )
+  with_server(() => {
+    set_clock("2027-01-07T20:00:00Z")
+    set_up_backyard()
+    expect send("script", "OPEN 2027-01-07T21:11:15Z") == "OK"
+    expect send("script", "NEXT") == "FOCUS Polaris 38 89.3 L"
+    expect send("script", "FOCUSED L") == "OK"
+    set_clock("2027-01-07T{asked_at}Z")
+    expect send("script", "NEXT") == reply
+  })
+}
+
 test "an unfinished total carries through a power failure into the next night" {
   with_server(() => {
     set_up_backyard()

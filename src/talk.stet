@@ -42,9 +42,16 @@ pub fn handle_connection(edit connection: listener.Connection) {
 }
 
 fn respond(line: [u8]) -> Text {
+  // The command that's run is the one that was sent.
+  claim before commands.run(_, command, _) { protocol.parse(line) == :command(command) }
+
   match protocol.parse(line) {
     :query(query) => commands.answer(database.state(), query)
     :command(command) => database.change(rules.no_caller(), (state, tx) => {
+      // It's run at the second when it gets its turn, since an earlier time would eat into the 30
+      // seconds before `start-by`.
+      claim before commands.run(_, _, at) { at == (old tx.now).seconds() }
+
       now = Time.of(tx.now.seconds()) else panic("the clock is between 1970 and 9999")
       commands.run(edit state, command, now)
     })
