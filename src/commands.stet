@@ -1,12 +1,32 @@
 // Carries out each request, and words its reply. Nothing here waits.
 import ./angles
 import ./goals { Goal, GoalKey }
+import ./names { Name }
+import ./promised
 import ./protocol { Command, Query }
 import ./sky { Coordinates }
 import ./state { Instruction, State, frames_are_in_order, totals_are_earned }
 import ./times { Time }
 
 pub fn run(edit state: State, command: Command, now: Time) -> Text {
+  // The owner's plan is what she last sent.
+  claim if succeeds {
+    state.site == promised.site(old state, command)
+      and state.outline() == promised.outline(old state, command)
+  }
+
+  claim if succeeds {
+    every name: Name {
+      state.targets.row(name) == promised.target(old state, command, name)
+    }
+  }
+
+  claim if succeeds {
+    every key: GoalKey {
+      state.goals.row(key)?.wanted == promised.wanted(old state, command, key)
+    }
+  }
+
   claim if succeeds {
     totals_are_earned(old state, state) and frames_are_in_order(old state, state)
   }

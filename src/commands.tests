@@ -220,3 +220,25 @@ test "a new outline applies to the very next exposure" {
   server.focus_on("L")
   server.play([("HORIZON 0,40", "OK"), ("NEXT", "DONE")])
 }
+
+// From 2 degrees further west, M42 reaches the chimney 8 minutes later. From the south, it's in the
+// north, behind the wall.
+test "a corrected site applies to the very next exposure" {
+  (site, reply) =
+    each(("51.48 -2", "EXPOSE 1 M42 83.822 -5.391 L 60 2027-01-07T22:17:00Z"), ("-51.48 0", "DONE"))
+  var server = orion_night(["L 60 9"])
+  server.focus_on("L")
+  server.play([("SITE {site}", "OK"), ("NEXT", reply)])
+}
+
+test "a corrected target keeps its totals, and is shot where it is now" {
+  var server = orion_night(["L 60 9"])
+  server.focus_on("L")
+  server.expect_frame(1)
+  server.play([
+    ("KEPT 1", "OK"),
+    ("TARGET M42 85.822 -5.391", "OK"),
+    ("GOALS", "OK 1\nM42 L 60 9 1 0"),
+    ("NEXT", "EXPOSE 2 M42 85.822 -5.391 L 60 2027-01-07T22:17:00Z"),
+  ])
+}

@@ -81,6 +81,8 @@ pub fn frames_are_in_order(before: State, after: State) -> Bool {
 
 // ## What the owner supplies
 
+pub spec fn State.outline(self) -> Outline? { @outlines.row(outline_key) }
+
 pub fn State.set_outline(edit self, take outline: Outline) { @outlines.put(outline_key, outline) }
 
 pub fn State.set_target(edit self, name: Name, coordinates: Coordinates) {
@@ -149,7 +151,7 @@ pub fn State.next(edit self, now: Time) -> Instruction {
     @targets.row(wish.goal.target) == wish.coordinates
       and now + 30 <= start_by
       and @site is some(site)
-      and @outlines.row(outline_key) is some(outline)
+      and @outline() is some(outline)
       and View { site, outline }.shows_throughout(
         wish.coordinates,
         now,
