@@ -27,6 +27,18 @@ pub fn run(edit state: State, command: Command, now: Time) -> Text {
     }
   }
 
+  // Only OPEN and CLOSE move the night's end. Within a night, only CLEAR ends a pause for clouds.
+  claim if succeeds { state.night?.ends == promised.night_ends(old state, command) }
+  claim if succeeds and state.night is some(night) {
+    night.is_cloudy == promised.is_paused(old state, command)
+  }
+
+  // REFOCUS takes the focus away, and FOCUSED brings it back.
+  claim if succeeds and command is not :next and state.night is some(night) {
+    night.is_focused == promised.is_focused(old state, command)
+      and night.filter == promised.filter(old state, command)
+  }
+
   claim if succeeds {
     totals_are_earned(old state, state) and frames_are_in_order(old state, state)
   }

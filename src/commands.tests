@@ -186,6 +186,15 @@ test "clouds and focusing each have to end before exposures go on" {
   expect server.send("NEXT") == "DONE"
 }
 
+test "nothing that the owner sends ends a pause" {
+  (pause, reply) = each(("CLOUDS", "PAUSED"), ("REFOCUS", "FOCUS M42 83.822 -5.391 L"))
+  line =
+    each("SITE 51.5 0", "HORIZON 0,10", "TARGET M42 83.822 -5.391", "GOAL M42 L 60 5", "DROP M1")
+  var server = orion_night(["L 60 9"])
+  server.focus_on("L")
+  server.play([("TARGET M1 84 22", "OK"), (pause, "OK"), (line, "OK"), ("NEXT", reply)])
+}
+
 test "a frame is reported once, and before the next is issued" {
   var server = orion_night(["L 60 9"])
   server.focus_on("L")

@@ -7,6 +7,7 @@ import ./names { Name }
 import ./protocol { Command }
 import ./sky { Coordinates, Site }
 import ./state { State }
+import ./times { Time }
 
 pub spec fn site(before: State, command: Command) -> Site? {
   match command {
@@ -35,5 +36,38 @@ pub spec fn wanted(before: State, command: Command, key: GoalKey) -> Size? {
     :set_goal(named, sent) if named == key => sent
     :drop_target(named) if named == key.target => none
     else => before.goals.row(key)?.wanted
+  }
+}
+
+pub spec fn night_ends(before: State, command: Command) -> Time? {
+  match command {
+    :open_night(sent) => sent
+    :close_night => none
+    else => before.night?.ends
+  }
+}
+
+pub spec fn is_paused(before: State, command: Command) -> Bool {
+  match command {
+    :set_cloudy(sent) => sent
+    :open_night(_) => false
+    else => before.night?.is_cloudy == true
+  }
+}
+
+// This leaves out NEXT, whose own claims say when it asks for a filter.
+pub spec fn is_focused(before: State, command: Command) -> Bool {
+  match command {
+    :confirm_focus(_) => true
+    :lose_focus | :open_night(_) => false
+    else => before.night?.is_focused == true
+  }
+}
+
+// This leaves out NEXT too.
+pub spec fn filter(before: State, command: Command) -> Name? {
+  match command {
+    :open_night(_) => none
+    else => before.night?.filter
   }
 }

@@ -207,7 +207,8 @@ pub fn State.next(edit self, now: Time) -> Instruction {
   claim @last_frame == old @last_frame or @unreported_frame() is not none
   claim if @night is some(night) and night.is_focused { @night == old @night }
 
-  // Asking for work never changes a total.
+  // Asking for work never changes a total, ends a pause or moves the night's end.
+  claim @night?.is_cloudy == (old @night)?.is_cloudy and @night?.ends == (old @night)?.ends
   claim identical(self, State { ..old self, night: @night, last_frame: @last_frame })
 
   // An offer is never repeated, since its target may have gone behind a roof since then.
