@@ -9,6 +9,9 @@ import ./state { Instruction, State, frames_are_in_order, totals_are_earned }
 import ./times { Time }
 
 pub fn run(edit state: State, command: Command, now: Time) -> Text {
+  claim succeeds == promised.is_accepted(old state, command, now)
+  claim if fails { identical(state, old state) }
+
   // The owner's plan is what she last sent.
   claim if succeeds {
     state.site == promised.site(old state, command)
@@ -37,6 +40,18 @@ pub fn run(edit state: State, command: Command, now: Time) -> Text {
   claim if succeeds and command is not :next and state.night is some(night) {
     night.is_focused == promised.is_focused(old state, command)
       and night.filter == promised.filter(old state, command)
+  }
+
+  // Each frame is counted once, when it's first reported.
+  claim if succeeds {
+    every (key, goal) in state.goals.entries() {
+      goal.kept == promised.total(old state, command, key, :kept)
+        and goal.spoiled == promised.total(old state, command, key, :spoiled)
+    }
+  }
+
+  claim if succeeds and command is not :next {
+    state.last_frame == promised.last_frame(old state, command)
   }
 
   claim if succeeds {

@@ -1,13 +1,34 @@
-// What README.md promises of each command, for the claims on `commands.run`. Each function gives
-// one part of the state after a command that was accepted. Its `else` says that no other command
-// touches that part, including any that's added later.
-import ./goals { GoalKey }
+// What README.md promises of each command, for the claims on `commands.run`.
+import ./goals { Frame, GoalKey, Verdict }
 import ./horizon { Outline }
 import ./names { Name }
 import ./protocol { Command }
 import ./sky { Coordinates, Site }
 import ./state { State }
 import ./times { Time }
+
+pub spec fn is_accepted(before: State, command: Command, now: Time) -> Bool {
+  unreported = if before.last_frame?.verdict is none { before.last_frame } else { none }
+  match command {
+    :set_site(_) | :set_outline(_) => true
+    :set_target(name, _) => before.targets.has(name) or before.targets.size() < 1_000
+    :drop_target(name) => before.targets.has(name) and unreported?.goal.target != name
+    :set_goal(key, _) =>
+      before.targets.has(key.target) and (before.goals.has(key) or before.goals.size() < 10_000)
+    :open_night(ends) => before.site is not none
+      and before.outline() is not none
+      and (before.night?.ends else now) <= now < ends <= now + 86_400
+    :close_night | :set_cloudy(_) | :lose_focus => before.night is not none
+    :confirm_focus(named) => before.night?.filter == named
+    :next => before.night is not none or unreported is not none
+    :report(id, verdict) => before.last_frame is some(frame)
+      and frame.id == id
+      and (frame.verdict else verdict) == verdict
+  }
+}
+
+// ## The state after a command that was accepted
+// Each `else` says that no other command touches that part, including any that's added later.
 
 pub spec fn site(before: State, command: Command) -> Site? {
   match command {
@@ -36,6 +57,25 @@ pub spec fn wanted(before: State, command: Command, key: GoalKey) -> Size? {
     :set_goal(named, sent) if named == key => sent
     :drop_target(named) if named == key.target => none
     else => before.goals.row(key)?.wanted
+  }
+}
+
+// How many of a goal's frames have had this verdict.
+pub spec fn total(before: State, command: Command, key: GoalKey, verdict: Verdict) -> Int {
+  goal = before.goals.row(key) else return 0
+  so_far = if verdict is :kept { goal.kept } else { goal.spoiled }
+  match command {
+    :report(id, sent) if sent == verdict and before.last_frame == Frame { id, goal: key } =>
+      so_far + 1
+    else => so_far
+  }
+}
+
+// This leaves out NEXT, whose own claims say when it issues a frame.
+pub spec fn last_frame(before: State, command: Command) -> Frame? {
+  match command {
+    :report(_, verdict) => Frame { ..try before.last_frame, verdict }
+    else => before.last_frame
   }
 }
 
