@@ -21,15 +21,20 @@ pub fn next_slot(view: View, wishes: [Wish], now: Time, night_ends: Time, filter
     wishes.has(slot.wish) and slot.is_usable(view, now, night_ends)
   }
 
-  // No window that has room for a frame is passed over for a later or less urgent one.
-  claim every wish in wishes {
-    is_soonest(result?.window, view.windows(wish.coordinates, now, night_ends), wish.goal.seconds)
+  // The slot ends only when its target disappears, or the night is over.
+  claim if result is some(slot) {
+    slot.window.until == night_ends
+      or not view.shows(slot.wish.coordinates, slot.window.until / 60 + 1)
   }
+
+  // No frame that would fit is passed over for a later or less urgent one.
+  claim every wish in wishes { wish.can_wait_for(result?.window, view, now, night_ends) }
 
   var best: Slot? = none
   var scanned: Coordinates? = none, windows = List<Window>()
-  for wish in wishes {
-    invariant if scanned is some(target) { windows == view.windows(target, now, night_ends) }
+  for at, wish in wishes {
+    invariant every done in wishes[..at] { done.can_wait_for(best?.window, view, now, night_ends) }
+    invariant if scanned is some(target) { view.has_windows(target, now, night_ends, windows) }
 
     // A target's wishes come together, so they can share one scan of the sky.
     if scanned != wish.coordinates {
@@ -37,7 +42,9 @@ pub fn next_slot(view: View, wishes: [Wish], now: Time, night_ends: Time, filter
       windows = view.windows(wish.coordinates, now, night_ends)
     }
 
-    window = first_with_room(windows, wish.goal.seconds) else continue
+    soonest = first_with_room(windows, wish.goal.seconds)
+    prove wish.can_wait_for(soonest, view, now, night_ends)
+    window = soonest else continue
     slot = Slot { wish, window }
     if best is some(rival) and rival.rank(filter) <= slot.rank(filter) { continue }
     best = slot
@@ -67,12 +74,36 @@ pub spec fn Slot.is_usable(self, view: View, now: Time, night_ends: Time) -> Boo
     and view.shows_throughout(@wish.coordinates, @window.from, @window.until)
 }
 
+// A frame that's offered at `start` would be in view throughout, and over in time.
+pub spec fn Wish.fits(self, view: View, start: Int, night_ends: Time) -> Bool {
+  end = start + 30 + @goal.seconds
+  end <= night_ends and view.shows_throughout(@coordinates, start, end)
+}
+
+// None of its frames fits before the chosen window. If one fits just as that begins, its target
+// stays in view to the end of it.
+pub spec fn Wish.can_wait_for(
+  self,
+  chosen: Window?,
+  view: View,
+  now: Time,
+  night_ends: Time,
+) -> Bool {
+  every start: Time {
+    if now <= start and @fits(view, start, night_ends) {
+      chosen is some(window)
+        and (window.from < start
+          or (window.from == start and view.shows_throughout(@coordinates, start, window.until)))
+    }
+  }
+}
+
 spec fn has_room(window: Window, seconds: Int) -> Bool {
   window.from + 30 + seconds <= window.until
 }
 
 // No window with room begins before the chosen one, or begins with it and ends sooner.
-pub spec fn is_soonest(chosen: Window?, windows: [Window], seconds: Int) -> Bool {
+spec fn is_soonest(chosen: Window?, windows: [Window], seconds: Int) -> Bool {
   every other in windows {
     if has_room(other, seconds) {
       chosen is some(window)

@@ -175,25 +175,36 @@ pub fn State.next(edit self, now: Time) -> Instruction {
       and @last_frame == Frame { id, goal: wish.goal }
   }
 
-  // Nothing that could be shot now disappears sooner.
-  claim if succeeds and result is :expose(_, wish, start_by) and @night is some(night) {
-    every rival in @wishes() {
-      planner.is_soonest(
-        Window { from: now, until: start_by + wish.goal.seconds },
-        @view().windows(rival.coordinates, now, night.ends),
-        rival.goal.seconds,
-      )
+  // What's chosen fits now, and nothing else that does disappears sooner.
+  claim if succeeds and result is :expose(_, wish, _) | :focus(wish) and @night is some(night) {
+    @wants(wish) and wish.fits(@view(), now, night.ends) and every rival in @wishes() {
+      if rival.fits(@view(), now, night.ends) {
+        @view().lasts_as_long(rival.coordinates, wish.coordinates, now, night.ends)
+      }
     }
   }
 
   // The script isn't left idle while a frame would fit.
-  claim if succeeds and result is :wait(_) | :done and @night is some(night) and now < night.ends {
+  claim if succeeds and result is :wait(_) | :done and @night is some(night) {
     every wish in @wishes() {
-      every window in @view().windows(wish.coordinates, now, night.ends) {
-        if window.from + 30 + wish.goal.seconds <= window.until {
-          result is :wait(until) and now < until <= window.from
+      every start: Time {
+        if now <= start and wish.fits(@view(), start, night.ends) {
+          result is :wait(until) and now < until <= start
         }
       }
+    }
+  }
+
+  // Nor is it held up without cause.
+  claim if succeeds {
+    match result {
+      :report(id) => old @last_frame is some(frame) and frame.id == id and frame.verdict is none
+      :paused => (old @night)?.is_cloudy == true
+      :focus(wish) =>
+        old @night is some(night) and not (night.is_focused and night.filter == wish.goal.filter)
+      :wait(until) => @night is some(night)
+        and any wish in @wishes() { wish.fits(@view(), until, night.ends) }
+      :expose(_, _, _) | :done => true
     }
   }
 

@@ -20,20 +20,64 @@ pub spec fn View.shows_throughout(self, target: Coordinates, from: Int, until: I
   }
 }
 
-// Returns the target's windows between two times, in order.
-pub fn View.windows(self, target: Coordinates, from: Time, until: Time) -> List<Window> {
-  claim every window in result {
+// Between two times, the target doesn't disappear before the other does.
+pub spec fn View.lasts_as_long(
+  self,
+  target: Coordinates,
+  other: Coordinates,
+  from: Time,
+  until: Time,
+) -> Bool {
+  every end: Time {
+    if end <= until and @shows_throughout(other, from, end) { @shows_throughout(target, from, end) }
+  }
+}
+
+// These are all the times that the target is in view, between two others.
+pub spec fn View.has_windows(
+  self,
+  target: Coordinates,
+  from: Time,
+  until: Time,
+  windows: [Window],
+) -> Bool {
+  are_in_view = every window in windows {
     from <= window.from < window.until <= until
       and @shows_throughout(target, window.from, window.until)
   }
 
   // A window ends only when the target disappears, or the time is up.
-  claim every window in result {
+  are_whole = every window in windows {
     window.until == until or not @shows(target, window.until / 60 + 1)
   }
 
+  miss_nothing = every start: Time {
+    every end: Time {
+      if from <= start < end <= until and @shows_throughout(target, start, end) {
+        any window in windows { window.from <= start and end <= window.until }
+      }
+    }
+  }
+
+  are_in_view and are_whole and miss_nothing
+}
+
+// Returns the target's windows between two times, in order.
+pub fn View.windows(self, target: Coordinates, from: Time, until: Time) -> List<Window> {
+  claim @has_windows(target, from, until, result)
+
   var windows = List<Window>(), minute = from / 60
   while minute * 60 < until {
+    invariant every start: Time {
+      every end: Time {
+        if from <= start < end <= until
+            and start < minute * 60
+            and @shows_throughout(target, start, end) {
+          any window in windows { window.from <= start and end <= window.until }
+        }
+      }
+    }
+
     if @shows(target, minute) {
       last = @last_minute_in_view(target, minute, until)
       window = Window { from: max(minute * 60, from), until: min(last * 60, until) }
