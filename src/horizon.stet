@@ -1,4 +1,6 @@
 // The outline of the rooftops and trees around the backyard.
+part proofs/horizon
+
 import server/store
 import ./angles { Elevation, full_turn }
 import ./sky { Direction }
@@ -21,17 +23,33 @@ pub Outline is store.Row
 
 // Returns none unless there's a point, and the points are in order of azimuth.
 pub fn Outline.of(points: [Point]) -> Outline? {
+  claim (result is not none)
+    == (points.size > 0
+      and every i in 1..points.size { points[i - 1].azimuth <= points[i].azimuth })
+
+  // It hides just what the owner's own lines do.
+  claim if result is some(outline) {
+    every direction: Direction {
+      clears_corners(direction, outline.corners) == clears_points(direction, points)
+    }
+  }
+
   first = try points.first()
   last = try points.last()
   if not every i in 1..points.size { points[i - 1].azimuth <= points[i].azimuth } { return none }
 
   // Every point of a wall at 360 degrees has to stand at 0 too, where directions are looked up.
-  ending = points.filter(point => point.azimuth == last.azimuth)
-  Outline {
-    corners: ending.map(point => point.turned(-1))
-      + points.map(point => point.turned(0))
-      + [first.turned(1)],
+  wall = points.partition_point(point => point.azimuth < last.azimuth)
+  corners = points[wall..].map(point => point.turned(-1))
+    + points.map(point => point.turned(0))
+    + [first.turned(1)]
+  prove every direction: Direction {
+    clears_corners(direction, corners) == clears_points(direction, points)
+  } by {
+    closing_changes_nothing(points, wall, corners, direction)
   }
+
+  Outline { corners }
 }
 
 fn Point.turned(self, turns: Int) -> Corner {
@@ -42,8 +60,7 @@ fn Point.turned(self, turns: Int) -> Corner {
 
 pub fn Outline.is_cleared_by(self, direction: Direction) -> Bool {
   // A direction is clear exactly when it's above every edge at its azimuth.
-  claim result
-    == every i in 1..@corners.size { not blocks(@corners[i - 1], @corners[i], direction) }
+  claim result == clears_corners(direction, @corners)
 
   // It's never clear if it points at a corner, or below one.
   claim every corner in @corners {
@@ -70,6 +87,29 @@ fn is_above(left: Corner, right: Corner, direction: Direction) -> Bool {
 
   rise = right.altitude - left.altitude
   (direction.altitude - left.altitude) * width > rise * (direction.azimuth - left.azimuth)
+}
+
+spec fn clears_corners(direction: Direction, corners: [Corner]) -> Bool {
+  every i in 1..corners.size { not blocks(corners[i - 1], corners[i], direction) }
+}
+
+// Lines join each point to the next, and the last to the first. One that reaches 360 degrees
+// carries on from 0, so each is tried a turn earlier too.
+spec fn clears_points(direction: Direction, points: [Point]) -> Bool {
+  first = points.first() else return true
+  last = points.last() else return true
+  not blocks(corner(last, 0), corner(first, 1), direction)
+    and not blocks(corner(last, -1), corner(first, 0), direction)
+    and every i in 1..points.size {
+      not blocks(corner(points[i - 1], 0), corner(points[i], 0), direction)
+        and not blocks(corner(points[i - 1], -1), corner(points[i], -1), direction)
+    }
+}
+
+spec fn corner(point: Point, turns: Int) -> Corner {
+  require -1 <= turns <= 1
+
+  Corner { azimuth: point.azimuth + turns * 360_000_000, altitude: point.altitude }
 }
 
 // An edge's height is the average of its ends, each weighted by how near it is.
