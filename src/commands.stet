@@ -11,6 +11,7 @@ import ./times { Time }
 pub fn run(edit state: State, command: Command, now: Time) -> Text {
   claim succeeds == promised.is_accepted(old state, command, now)
   claim if fails { identical(state, old state) }
+  claim if (old state).is_whole() { state.is_whole() }
 
   // The owner's plan is what she last sent.
   claim if succeeds {

@@ -46,8 +46,30 @@ pub State is saved_state.Stored {
       frames_are_in_order(before, after),
     )
     proved require kept_frames
+
+    if not tx.skips_proof {
+      proved require if before.is_whole() { after.is_whole() }
+    }
   }
 }
+
+// Nothing refers to what's missing, which is what this module's panics rely on.
+pub spec fn State.is_whole(self) -> Bool {
+  night_has_view = @night is none or (@site is not none and @outline() is not none)
+  frame_has_goal = if @last_frame is some(frame) and frame.verdict is none {
+    @goals.row(frame.goal) is not none
+  } else {
+    true
+  }
+
+  goals_have_targets = every key: GoalKey {
+    if @goals.row(key) is not none { @targets.row(key.target) is not none }
+  }
+
+  night_has_view and frame_has_goal and goals_have_targets
+}
+
+pub proof fn new_state_is_whole() { claim State.new().is_whole() }
 
 // A total goes away only with its target.
 pub fn totals_are_earned(before: State, after: State) -> Bool {
