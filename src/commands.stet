@@ -13,6 +13,17 @@ pub fn run(edit state: State, command: Command, now: Time) -> Text {
   claim if fails { identical(state, old state) }
   claim if (old state).is_whole() { state.is_whole() }
 
+  // NEXT asks once, at the time that was given, and passes on the answer. No other command offers
+  // work.
+  claim before State.next(_, at) { command is :next and at == now and not State.next called }
+  claim if succeeds {
+    if command is :next {
+      any State.next(_, _) returned instruction { result == format_instruction(instruction) }
+    } else {
+      result == "OK"
+    }
+  }
+
   // The owner's plan is what she last sent.
   claim if succeeds {
     state.site == promised.site(old state, command)

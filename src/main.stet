@@ -8,7 +8,7 @@ import tasks
 import server/listener
 import server/saved_state
 import ./commands
-import ./state { database }
+import ./state { State, database }
 import ./talk
 
 data Options is cli.Cli {
@@ -19,6 +19,7 @@ data Options is cli.Cli {
 // There's one way to change what's saved, so that the claims on that way cover every change.
 claim never uses saved_state.Database.change except [talk.respond]
 claim never uses commands.run except [talk.respond]
+claim never uses State.next except [commands.run]
 
 fn main() {
   system.private_file_modes()  // The data says where the owner lives.
