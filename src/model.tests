@@ -8,8 +8,7 @@ import ./sky { Coordinates, Site }
 import ./state { State }
 import ./times { Time }
 
-// Stars that cross the southern sky one after another, in whole degrees.
-const stars: [(Str, Int, Int); 3] = [("a", 70, 10), ("b", 84, -5), ("c", 100, 30)]
+const names: [Str; 3] = ["a", "b", "c"]
 
 data ModelGoal {
   star: Size,
@@ -24,8 +23,15 @@ type Model {
   server: State = State.new(),
   now: Time,
   ends: Time = 0,
+
+  // These angles are in whole degrees.
+  home: (Int, Int),  // Corrections to the site stay near here.
+  site: (Int, Int) = (0, 0),
+  stars: [(Int, Int); 3] = [(0, 0); 3],
   outline: List<(Int, Int)> = [],
-  goals: List<ModelGoal> = [],  // In the order that GOALS lists them.
+
+  // These are in the order that GOALS lists them.
+  goals: List<ModelGoal> = List.filled(6, ModelGoal { star: 0, filter: "", seconds: 0, wanted: 0 }),
   filter: Text = "",
   is_focused: Bool = false,
   is_cloudy: Bool = false,
@@ -41,6 +47,28 @@ fn Model.send(edit self, line: Str) -> Text {
 
 fn Model.tell(edit self, line: Str) { expect @send(line) == "OK" }
 
+fn Model.set_site(edit self) {
+  @site = (@home.0 + Sim.below(11) - 5, @home.1 + Sim.below(11) - 5)
+  @tell("SITE {@site.0} {@site.1}")
+}
+
+// The stars cross the meridian one after another, in the late evening.
+fn Model.set_star(edit self, star: Size) {
+  @stars[star] = (60 + 15 * star + Sim.below(20), Sim.below(61) - 30)
+  @tell("TARGET {@describe(star)}")
+}
+
+fn Model.describe(self, star: Size) -> Text { "{names[star]} {@stars[star].0} {@stars[star].1}" }
+
+// Whatever the star had before, it starts again with two goals and no frames.
+fn Model.add_star(edit self, star: Size) {
+  @set_star(star)
+  for offset, filter in ["Ha", "L"] {
+    @goals[2 * star + offset] = ModelGoal { star, filter, seconds: 1 + Sim.below(600), wanted: 0 }
+    @set_goal(2 * star + offset)
+  }
+}
+
 // A jagged skyline, with a point every 10 degrees.
 fn Model.draw_outline(edit self) {
   @outline = List.filled_by(37, i => (i * 10, if i % 36 == 0 { 20 } else { Sim.below(55) }))
@@ -54,9 +82,9 @@ fn Model.open_night(edit self) {
 }
 
 fn Model.is_in_view(self, star: Size, minute: Int) -> Bool {
-  (_, ra, dec) = stars[star]
+  (ra, dec) = @stars[star]
   seen = sky.direction(
-    Site { latitude: 51_480_000, longitude: 0 },
+    Site { latitude: @site.0 * 1_000_000, longitude: @site.1 * 1_000_000 },
     Coordinates { right_ascension: ra * 1_000_000, declination: dec * 1_000_000 },
     Moment.from_seconds(minute * 60),
   )
@@ -108,9 +136,9 @@ fn Model.ask_for_work(edit self) {
   }
 
   goal = copy @goals[index]
-  (name, ra, dec) = stars[goal.star]
+  target = @describe(goal.star)
   if not @is_focused or @filter != goal.filter {
-    expect reply == "FOCUS {name} {ra} {dec} {goal.filter}"
+    expect reply == "FOCUS {target} {goal.filter}"
     (@filter, @is_focused) = (copy goal.filter, Sim.below(5) > 0)
     if @is_focused { @tell("FOCUSED {goal.filter}") }
     @now += Sim.below(120)
@@ -119,7 +147,7 @@ fn Model.ask_for_work(edit self) {
 
   @frames += 1
   start_by = times.format(@in_view_until(goal.star, @now) - goal.seconds)
-  expect reply == "EXPOSE {@frames} {name} {ra} {dec} {goal.filter} {goal.seconds} {start_by}"
+  expect reply == "EXPOSE {@frames} {target} {goal.filter} {goal.seconds} {start_by}"
   @now += goal.seconds + Sim.below(30)
   @report(index)
 }
@@ -137,11 +165,11 @@ fn Model.report(edit self, index: Int) {
 fn Model.set_goal(edit self, index: Int) {
   @goals[index].wanted = Sim.below(4)
   goal = copy @goals[index]
-  @tell("GOAL {stars[goal.star].0} {goal.filter} {goal.seconds} {goal.wanted}")
+  @tell("GOAL {names[goal.star]} {goal.filter} {goal.seconds} {goal.wanted}")
 }
 
 fn Model.take_step(edit self) {
-  match Sim.below(20) {
+  match Sim.below(26) {
     0 => @draw_outline()
     1 => @set_goal(Sim.below(@goals.size))
     2 => @now += Sim.below(900)
@@ -153,35 +181,47 @@ fn Model.take_step(edit self) {
       @is_cloudy = Sim.below(3) == 0
       @tell(if @is_cloudy { "CLOUDS" } else { "CLEAR" })
     }
+    7 => @set_site()
+    8 => @set_star(Sim.below(3))
+    9 => {
+      star = Sim.below(3)
+      @tell("DROP {names[star]}")
+      @add_star(star)
+    }
     else => @ask_for_work()
   }
 }
 
-test "two nights go as the model says" {
+fn Model.expect_totals(edit self) {
+  totals = @goals.map(goal => {
+    "{names[goal.star]} {goal.filter} {goal.seconds} {goal.wanted} {goal.kept} {goal.spoiled}"
+  })
+
+  expect @send("GOALS") == "OK 6\n{totals.join("\n")}"
+}
+
+test "two nights go as the model says, in either hemisphere and at any longitude" {
   simulate(() => {
-    var model = Model { now: at("07T20:00:00") + Sim.below(7_200) }
-    model.tell("SITE 51.48 0")
+    latitude = Sim.below(121) - 60
+    longitude = Sim.below(351) - 175
+    evening = at("07T20:00:00") - longitude * 240
+    var model = Model { now: evening + Sim.below(7_200), home: (latitude, longitude) }
+    model.set_site()
     model.draw_outline()
-    for star, (name, ra, dec) in stars {
-      model.tell("TARGET {name} {ra} {dec}")
-      for filter in ["Ha", "L"] {
-        model.goals.push(ModelGoal { star, filter, seconds: 1 + Sim.below(600), wanted: 0 })
-        model.set_goal(model.goals.size - 1)
-      }
-    }
+    for star in 0..3 { model.add_star(star) }
 
     for _ in 0..2 {
       dusk = model.now
       model.open_night()
-      for _ in 0..25 { model.take_step() }
+      for _ in 0..32 {
+        model.take_step()
+        model.expect_totals()
+      }
+
       model.tell("CLOSE")
       model.now = dusk + 86_400
     }
 
-    totals = model.goals.map(goal => {
-      "{stars[goal.star].0} {goal.filter} {goal.seconds} {goal.wanted} {goal.kept} {goal.spoiled}"
-    })
-
-    expect model.send("GOALS") == "OK 6\n{totals.join("\n")}"
+    model.expect_totals()
   })
 }
