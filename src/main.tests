@@ -2,7 +2,7 @@
 import tasks
 import time
 import server/scenarios {
-  checkpoint, move_clock, power_loss, send_sigterm, set_disk_fault, start, wait, write_bytes,
+  checkpoint, close, move_clock, power_loss, send_sigterm, set_disk_fault, start, wait, write_bytes,
 }
 
 with scenarios
@@ -49,6 +49,26 @@ test "a line that's too long isn't run" {
     expect send("script", "TARGET M81 0 0{" ".repeat(256 << 10)}")
       == "ERR long the line is too long"
     expect send("owner", "TARGETS") == "OK 0"
+  })
+}
+
+// What's left of an angle is still an angle.
+test "a line that's cut off by a dropped connection isn't run" {
+  with_server(() => {
+    expect write_bytes("dropped", "TARGET M81 148.888 6", 1s).bytes() == ""
+    close("dropped")
+    wait(1s)
+    expect send("owner", "TARGETS") == "OK 0"
+  })
+}
+
+test "a script may be silent for 25 hours" {
+  with_server(() => {
+    expect send("script", "TARGETS") == "OK 0"
+    wait(24h + 59m)
+    expect send("script", "TARGETS") == "OK 0"
+    wait(25h + 1m)
+    expect write_bytes("script", "", 1s).is_closed()
   })
 }
 
@@ -127,6 +147,50 @@ test "a restart doesn't forget that the filter was changed" {
   })
 }
 
+test "a confirmed pause or correction outlasts its connection and a power failure" {
+  (line, reply) = each(
+    ("CLOUDS", "PAUSED"),
+    ("REFOCUS", "FOCUS Polaris 38 89.3 L"),
+    ("SITE -51.48 0", "DONE"),
+    ("HORIZON 0,60", "DONE"),
+    ("TARGET Polaris 38 -89.3", "DONE"),
+    ("GOAL Polaris L 600 0", "DONE"),
+    ("DROP Polaris", "DONE"),
+    ("CLOSE", "ERR no_night no night is open"),
+  )
+  with_server(() => {
+    set_up_backyard()
+    open_and_focus("before")
+    expect send("before", line) == "OK"
+    close("before")
+    power_loss()
+    start([])
+    expect send("after", "NEXT") == reply
+  })
+}
+
+test "a night stays open and in focus through a restart" {
+  with_server(() => {
+    set_up_backyard()
+    open_and_focus("before")
+    send_sigterm()
+    start([])
+    expect is_frame(send("after", "NEXT"), 1)
+  })
+}
+
+// The slow disk keeps the first change waiting while the second arrives.
+test "a pause that's still being saved already holds back the next exposure" {
+  with_server(() => {
+    set_up_backyard()
+    open_and_focus("script")
+    set_disk_fault(:slow(2s))
+    expect write_bytes("weather", "CLOUDS\n", 200ms).bytes() == ""
+    expect send("script", "NEXT") == "PAUSED"
+    expect write_bytes("weather", "", 1s).bytes() == "OK\n"
+  })
+}
+
 test "of several scripts that ask at once, only one gets an exposure" {
   with_server(() => {
     set_up_backyard()
@@ -175,5 +239,19 @@ test "whatever fails, a confirmed frame is kept, and a repeated report counts on
     power_loss()
     start([])
     expect send("later", "GOALS") == counted_once
+  })
+}
+
+test "whatever fails, a frame that was offered can still be reported" {
+  with_server(() => {
+    set_up_backyard()
+    open_and_focus("before")
+    offer = simulate(() => send("before", "NEXT"))
+
+    // If the offer never arrived, it may or may not have been saved.
+    again = send("after", "NEXT")
+    expect again == "REPORT 1" or (is_frame(again, 1) and not is_frame(offer, 1))
+    expect send("after", "KEPT 1") == "OK"
+    expect send("after", "GOALS") == "OK 1\nPolaris L 600 2 1 0"
   })
 }
