@@ -1,13 +1,17 @@
 #!/usr/bin/env python3
-"""Runs the built server on real sockets: the largest plan that it allows, a kill and a shutdown."""
+"""Runs the built server on real sockets: the largest plan that it allows, a kill, a shutdown,
+its data folder, and more connections than it has room for."""
 import os
+import resource
 import socket
 import subprocess
 import time
 from contextlib import contextmanager
 from datetime import datetime, timedelta, timezone
+from pathlib import Path
 
 PORT = int(os.environ["PORT"])
+COMMAND = [os.environ["PROGRAM"], "--port", str(PORT)]
 
 
 class Client:
@@ -31,8 +35,8 @@ class Client:
 
 
 @contextmanager
-def running_server():
-    server = subprocess.Popen([os.environ["PROGRAM"], "--port", str(PORT)], stdout=subprocess.PIPE)
+def running_server(*flags, **options):
+    server = subprocess.Popen([*COMMAND, *flags], stdout=subprocess.PIPE, **options)
     try:
         assert server.stdout.readline().startswith(b"listening on"), "the server didn't start"
         yield server
@@ -83,3 +87,30 @@ with running_server() as server:
 
     server.terminate()
     assert server.wait(10) == 0, "the server didn't stop cleanly"
+
+with running_server("--data", "garden", umask=0):
+    owner = Client()
+    assert owner.listing("TARGETS") == [], "it read the default folder"
+    owner.expect("SITE 51.48 0")
+    for path in [Path("garden"), *Path("garden").iterdir()]:
+        assert path.stat().st_mode & 0o077 == 0, f"other users can read where she lives, in {path}"
+
+    second = subprocess.run([*COMMAND, "--data", "shed"], timeout=60)
+    assert second.returncode == 1, "a server whose port is taken should fail"
+
+
+def allow_few_files():
+    resource.setrlimit(resource.RLIMIT_NOFILE, (128, 128))
+
+
+with running_server("--data", "garden", preexec_fn=allow_few_files):
+    abandoned = []
+    for _ in range(128):
+        abandoned.append(Client())
+        reply = abandoned[-1].ask("TARGETS")
+        if reply != "OK 0":
+            break
+    assert reply == "ERR busy the server has no room for this connection", reply
+
+    time.sleep(6)  # A connection keeps its place for its first 5 seconds of silence.
+    Client().expect("TARGETS", "OK 0")
