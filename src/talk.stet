@@ -3,10 +3,11 @@ import error
 import net
 import server/listener
 import server/rules
+import server/saved_state
 import ./commands
 import ./protocol
 import ./refusal { Refusal }
-import ./state { database }
+import ./state { State, database }
 import ./times { Time }
 
 const max_line_size = 256 << 10  // A whole outline comes in one line.
@@ -45,12 +46,26 @@ fn respond(line: [u8]) -> Text {
   // The command that's run is the one that was sent.
   claim before commands.run(_, command, _) { protocol.parse(line) == :command(command) }
 
+  // Its reply is the one from a change that was saved.
+  claim if succeeds and protocol.parse(line) is :command(_) {
+    any saved_state.Database<State>.change<Text>(_, _) returned reply { result == reply }
+  }
+
   match protocol.parse(line) {
     :query(query) => commands.answer(database.state(), query)
     :command(command) => database.change(rules.no_caller(), (state, tx) => {
       // It's run at the second when it gets its turn, since an earlier time would eat into the 30
       // seconds before `start-by`.
       claim before commands.run(_, _, at) { at == (old tx.now).seconds() }
+
+      // The change is that one command, with nothing before it or after it.
+      claim before commands.run(given, _, _) {
+        identical(given, old state) and not commands.run called
+      }
+
+      claim if succeeds {
+        any commands.run(left, _, _) returned reply { identical(left, state) and result == reply }
+      }
 
       now = Time.of(tx.now.seconds()) else panic("the clock is between 1970 and 9999")
       commands.run(edit state, command, now)
