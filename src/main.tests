@@ -52,6 +52,12 @@ test "a line that's too long isn't run" {
   })
 }
 
+test "a line of 256 KB is run" {
+  with_server(() => {
+    expect send("owner", "TARGET M81 0 0".pad_end(256 << 10)) == "OK"
+  })
+}
+
 // What's left of an angle is still an angle.
 test "a line that's cut off by a dropped connection isn't run" {
   with_server(() => {

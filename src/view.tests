@@ -1,4 +1,5 @@
 import ./backyard { at, greenwich, m42, polaris, rooftops }
+import ./horizon { Point }
 
 fn window(from: Str, until: Str) -> Window { Window { from: at(from), until: at(until) } }
 
@@ -19,4 +20,17 @@ test "there's no window in the last seconds before a target is hidden" {
 
 test "a target that's always behind the wall has no window" {
   expect greenwich(rooftops).windows(polaris, at("07T17:00:00"), at("08T17:00:00")) == []
+}
+
+// The claims about the sky all go through `shows`, so a slip there would leave them true.
+test "a target that's exactly on the outline as the minute begins is hidden" (
+  site: Site,
+  target: Coordinates,
+  minute: Minute,
+) {
+  altitude = sky.direction(site, target, Moment.epoch() + 1m * minute).altitude
+  for height in max(altitude - 1, -90_000_000)..=altitude {
+    outline = Outline.of([Point { azimuth: 0, altitude: height }]) else panic("there's a point")
+    expect View { site, outline }.shows(target, minute) == (height < altitude)
+  }
 }
