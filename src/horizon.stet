@@ -72,14 +72,25 @@ pub fn Outline.is_cleared_by(self, direction: Direction) -> Bool {
     invariant right >= 1
     invariant right >= @corners.size or direction.azimuth <= @corners[right].azimuth
 
+    // The prover can find this by itself, but only by a long search.
+    invariant every i in 1..min(right, @corners.size) {
+      not blocks(@corners[i - 1], @corners[i], direction)
+    }
+
     if not is_above(@corners[right - 1], @corners[right], direction) { return false }
     right += 1
   }
 
+  // The corners are in order, so every edge that's left begins beyond this azimuth.
+  prove every i in right..@corners.size { direction.azimuth < @corners[i - 1].azimuth }
   true
 }
 
 fn is_above(left: Corner, right: Corner, direction: Direction) -> Bool {
+  claim if left.azimuth <= direction.azimuth <= right.azimuth {
+    result == not blocks(left, right, direction)
+  }
+
   width = right.azimuth - left.azimuth
   if width == 0 {
     return direction.altitude > max(left.altitude, right.altitude)

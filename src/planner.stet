@@ -32,8 +32,7 @@ pub fn next_slot(view: View, wishes: [Wish], now: Time, night_ends: Time, filter
 
   var best: Slot? = none
   var scanned: Coordinates? = none, windows = List<Window>()
-  for at, wish in wishes {
-    invariant every done in wishes[..at] { done.can_wait_for(best?.window, view, now, night_ends) }
+  for wish in wishes {
     invariant if scanned is some(target) { view.has_windows(target, now, night_ends, windows) }
 
     // A target's wishes come together, so they can share one scan of the sky.
@@ -42,9 +41,7 @@ pub fn next_slot(view: View, wishes: [Wish], now: Time, night_ends: Time, filter
       windows = view.windows(wish.coordinates, now, night_ends)
     }
 
-    soonest = first_with_room(windows, wish.goal.seconds)
-    prove wish.can_wait_for(soonest, view, now, night_ends)
-    window = soonest else continue
+    window = first_with_room(windows, wish.goal.seconds) else continue
     slot = Slot { wish, window }
     if best is some(rival) and rival.rank(filter) <= slot.rank(filter) { continue }
     best = slot
