@@ -49,7 +49,7 @@ A request is one line of words. Unless it says otherwise below, the reply is `OK
 
 | `NEXT` replies | The script should |
 |-|-|
-| `EXPOSE frame target ra dec filter seconds start-by` | Take one frame, and report it. If the shutter can't open by `start-by`, which is at least 30 seconds from when the server chose the frame, report it as spoiled without taking it. |
+| `EXPOSE frame target ra dec filter seconds start-by` | Take one frame, and report it. If the shutter can't open by `start-by`, which is at least 30 seconds from the start of the second in which the server took up the request, report it as spoiled without taking it. |
 | `FOCUS target ra dec filter` | Put that filter in, focus, and send `FOCUSED`. |
 | `WAIT time` | Ask again then, when a target comes into view. |
 | `PAUSED` | Send `CLEAR` once the clouds have gone. |
@@ -63,16 +63,37 @@ A request is one line of words. Unless it says otherwise below, the reply is `OK
 - **There's room** for 1,000 targets, 10,000 goals and 4,000 points in the outline. With all of those, `NEXT` takes about half a second.
 
 ## What's proved
-- An exposure is offered only if its target's computed direction is above the saved outline at every checked minute, whenever it starts up to `start-by`.
-- It's offered only through the filter that's in focus, never during clouds, never for a finished goal, and it ends before the night does.
-- Asking for a filter takes the focus away, and no command but `FOCUSED` for that filter brings it back.
-- A goal's total of kept frames changes only when `KEPT` names its unreported frame, and then by exactly one. It goes away only with its target. The store also checks the totals on every change.
-- Among the windows that were found, no unfinished goal that fits now disappears sooner than the one that's offered, and the script isn't told to wait or stop while a frame would fit.
+**Exposures**
+- An exposure is offered only if its target's computed direction is above the saved outline at every checked minute, whenever it starts up to `start-by`. The saved outline hides just what straight lines through your points do.
+- `start-by` is at least 30 seconds after the clock's reading, in whole seconds, when the request gets its turn.
+- An exposure is offered only through the filter that's in focus, never during a pause, never for a finished goal, and it's over by the end of the night.
 
-The proofs are about requests once they're parsed, and replies before they're worded. They take the store's word for what it saves.
+**Pauses and focus**
+- `CLOUDS` begins a pause, and within a night only `CLEAR` ends it.
+- `REFOCUS`, `OPEN` and asking for a filter each take the focus away. Only `FOCUSED`, for the filter that was last asked for, brings it back.
+
+**What's shot next**
+- Of the unfinished goals that have room for a frame now, none disappears sooner than the one that `EXPOSE` or `FOCUS` names.
+- The script isn't told to wait past a time when a frame would fit, or to stop while one still would. A frame does fit at the time that `WAIT` gives.
+- It's told to report only a frame that's unreported, to pause only during clouds, and to focus only when that filter isn't in focus.
+
+**Your plan and your totals**
+- `SITE`, `HORIZON`, `TARGET`, `GOAL` and `DROP` each make just the change that was asked for. No other command changes your plan, and only `OPEN` and `CLOSE` change when the night ends.
+- A frame's first report adds one to its goal's total of kept or of spoiled frames. Nothing else changes a total, and it goes away only with its target.
+- A command is refused exactly when `is_accepted` in src/promised.stet says so, and a refusal changes nothing.
+- No change leaves a goal without its target, an unreported frame without its goal, or a night without a site and an outline.
+
+**Where the proofs stop**
+- They begin with a request that's been parsed and has got its turn at the store, and end with an instruction that has yet to be worded and sent.
+- They take a target's computed direction as given, and trust the machine's clock. They say nothing about the sky between two checked minutes.
+- They take the store's word for what it saves, and for making one change at a time.
+- They're about requests that finish. They don't rule out a panic, which would end that connection and save nothing.
+
+The store also checks on every change, as the server runs, that only a kept frame has changed a total of kept frames, and that a frame is issued in focus and reported once.
 
 ## What's only tested
-- The astronomy that computes a direction, against published examples. It allows for precession, but not refraction.
-- That the saved outline is the one that you sent, and the rest of the parsing and wording.
-- That no window is missed, that an exposure does follow a confirmed focus, how ties are broken, and that `CLOUDS` and `REFOCUS` begin a pause. Random nights are compared with a slow model.
-- That confirmed totals survive crashes, power failures and a bad disk, and that scripts can't race each other.
+- **The astronomy.** It's compared with published examples, and agrees with a second method to a second of arc, at random places and times from 1970 to 2106. Both allow for precession, but not nutation, aberration or refraction.
+- **Parsing and wording.** Generated requests are read back, with angles of either sign. Random nights, in both hemispheres and with corrections along the way, are compared with a slow model, word for word.
+- **How ties are broken,** that `start-by` is as late as it can be, and that focus is kept through a wait. Those random nights check these too.
+- **Failures.** Confirmed totals and offers survive crashes, power failures and a bad disk. Pauses and corrections survive a power failure. Scripts can't race each other, and half a line isn't run.
+- **The built server.** test/run.py tries the largest plan, a full server, and that only its user can read the data.
