@@ -115,6 +115,24 @@ test "the 30 seconds before start-by are counted from the second of the request"
   })
 }
 
+// A machine with no battery for its clock starts up in the past, until it can ask the network.
+test "nothing is planned while the clock is too early for the night, and then the night goes on" {
+  wrong_time = each("2026-12-08T21:00:00Z", "1970-01-01T00:01:00Z")
+  with_server(() => {
+    set_clock("2027-01-07T20:00:00Z")
+    set_up_backyard()
+    open_and_focus("before")
+    power_loss()
+    set_clock(wrong_time)
+    start([])
+    expect send("after", "NEXT")
+      == "ERR clock the clock has been set back since the night was opened"
+
+    set_clock("2027-01-07T21:00:00Z")
+    expect is_frame(send("after", "NEXT"), 1)
+  })
+}
+
 test "an unfinished total carries through a power failure into the next night" {
   with_server(() => {
     set_up_backyard()
