@@ -17,6 +17,7 @@ pub data Slot { wish: Wish, window: Window }
 // Returns the slot that begins soonest, and of those, the one that ends first. Any tie goes to the
 // filter that's already in place, and then to the first wish, so the telescope stays where it is.
 pub fn next_slot(view: View, wishes: [Wish], now: Time, night_ends: Time, filter: Name?) -> Slot? {
+  proved require night_ends - now <= 86_400
   claim if result is some(slot) {
     wishes.has(slot.wish) and slot.is_usable(view, now, night_ends)
   }

@@ -181,6 +181,11 @@ pub fn State.next(edit self, now: Time) -> Instruction {
       )
   }
 
+  // Nothing is planned for a time that can't be part of this night.
+  claim if succeeds and result is :expose(_, _, _) | :focus(_) | :wait(_) {
+    @night is some(night) and now < night.ends <= now + 86_400
+  }
+
   // It's in focus, under a clear sky, and over before the night is.
   claim if succeeds and result is :expose(_, wish, start_by) {
     old @night is some(night)

@@ -64,6 +64,8 @@ pub spec fn View.has_windows(
 
 // Returns the target's windows between two times, in order.
 pub fn View.windows(self, target: Coordinates, from: Time, until: Time) -> List<Window> {
+  // It looks at every minute while all the other requests wait, so it's never given over a day.
+  proved require until - from <= 86_400
   claim @has_windows(target, from, until, result)
 
   var windows = List<Window>(), minute = from / 60
