@@ -4,7 +4,7 @@
 - **When is it dark?** The spec has no sun. The script opens the night at dusk and says when it ends. The server doesn't look at the sun or the moon.
 - **Does a target "disappear" if it only passes behind the chimney?** Here it does. The one that will be hidden first is shot first, even if it comes back later that night.
 - **May a script grade a frame while it takes the next?** Not here. It has to report each frame before it gets another.
-- **What if the machine's clock is wrong?** The server believes it, even if it's set back in the middle of a night, and offers what would be in view at that time. The script never says what time it is, so there's nothing to check the clock against.
+- **What if the machine's clock is wrong?** The server plans nothing while the clock is over 24 hours before the night's end. It believes any other reading, even one from before the night was opened, since a fast clock may have been put right. So a clock that's an hour slow can point the telescope at the roof, and one that jumps past the night's end gets `DONE`. To catch those, the script would have to send the time from a clock of its own.
 
 ## Rules that must always hold
 1. I'm never told to shoot my roof. An exposure is offered only if its target clears my horizon outline at every checked minute.

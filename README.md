@@ -60,6 +60,7 @@ A request is one line of words. Unless it says otherwise below, the reply is `OK
 - **Times** are RFC 3339, such as `2027-01-08T06:00:00Z` or `2027-01-08T07:00:00+01:00`. Replies use UTC.
 - **The checked minutes** are the clock's whole minutes, from the one at or before the offer to the one at or after the exposure's latest end. The sky turns a quarter of a degree in a minute, so draw a thin mast wider than that.
 - **A refusal** is `ERR`, a word from src/refusal.stet and an explanation, and changes nothing. The server closes the connection after `ERR unknown` (not a command), `ERR long` (a line over 256 KB), `ERR busy` (no room for the connection) and `ERR down` (the change may or may not have been saved).
+- **If the clock is set back** to over 24 hours before the night's end, `NEXT` gives `ERR clock` in place of new work. Ask again once the clock is right. If it was wrong when the night was opened, send `CLOSE` and `OPEN`.
 - **There's room** for 1,000 targets, 10,000 goals and 4,000 points in the outline. With all of those, `NEXT` takes about half a second.
 
 ## What's proved
@@ -67,6 +68,7 @@ A request is one line of words. Unless it says otherwise below, the reply is `OK
 - An exposure is offered only if its target's computed direction is above the saved outline at every checked minute, whenever it starts up to `start-by`. The saved outline hides just what straight lines through your points do.
 - `start-by` is at least 30 seconds after the clock's reading, in whole seconds, when the request gets its turn.
 - An exposure is offered only through the filter that's in focus, never during a pause, never for a finished goal, and it's over by the end of the night.
+- `EXPOSE`, `FOCUS` and `WAIT` are only given in the 24 hours before the night's end, and the search for work never covers more than that.
 
 **Pauses and focus**
 - `CLOUDS` begins a pause, and within a night only `CLEAR` ends it.

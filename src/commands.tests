@@ -176,6 +176,23 @@ test "the script waits out the chimney, even if it has just focused" {
   expect server.send("NEXT") == "EXPOSE 1 M42 83.822 -5.391 L 300 2027-01-08T00:06:00Z"
 }
 
+test "a clock that's over a day from the night's end holds up only new work" {
+  var server = orion_night(["L 60 9"])
+  server.focus_on("L")
+  server.expect_frame(1)
+  server.now = at("07T05:59:59")
+  server.play([("NEXT", "REPORT 1"), ("KEPT 1", "OK"), ("NEXT", "ERR clock")])
+  server.now = at("07T06:00:00")
+  expect server.send("NEXT") == "WAIT 2027-01-07T20:44:00Z"
+}
+
+test "a night that was opened by a fast clock can be closed and opened again" {
+  var server = orion_night(["L 60 9"])
+  server.now = at("01T21:30:00")
+  server.play([("NEXT", "ERR clock"), ("CLOSE", "OK"), ("OPEN 2027-01-02T06:00:00Z", "OK")])
+  server.focus_on("L")
+}
+
 test "clouds and focusing each have to end before exposures go on" {
   var server = orion_night(["L 60 9"])
   server.focus_on("L")

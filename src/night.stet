@@ -29,6 +29,9 @@ pub fn Night.open(now: Time, ends: Time) -> Night {
 
 pub fn Night.is_over(self, now: Time) -> Bool { now >= @ends }
 
+// No night is this long when it's opened, so the clock is wrong now or was wrong then.
+pub fn Night.is_too_far_off(self, now: Time) -> Bool { @ends - now > max_night_seconds }
+
 pub fn Night.is_focused_with(self, filter: Name) -> Bool { @is_focused and @filter == filter }
 
 pub fn Night.change_filter(edit self, filter: Name) {

@@ -12,6 +12,7 @@ pub table Refusal | explanation: Str {
   no_view         | "a night needs a SITE and a HORIZON"
   no_night        | "no night is open"
   night_open      | "a night is already open"
+  clock           | "the clock has been set back since the night was opened"
   wrong_filter    | "that isn't the filter that was asked for"
   no_frame        | "no exposure has that number"
   reported        | "that frame has already been reported"

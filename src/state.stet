@@ -253,6 +253,7 @@ pub fn State.next(edit self, now: Time) -> Instruction {
   if @unreported_frame() is some(frame) { return :report(frame.id) }
 
   night = @night else fail Refusal.no_night
+  if night.is_too_far_off(now) { fail Refusal.clock }
   if night.is_over(now) { return :done }
   if night.is_cloudy { return :paused }
 
