@@ -115,6 +115,28 @@ test "the 30 seconds before start-by are counted from the second of the request"
   })
 }
 
+// M42 comes out from behind the chimney at 22:45.
+test "a fast clock that's put right is followed at once, however small the step" {
+  step = each(2s, 50s, 2m)
+  with_server(() => {
+    set_clock("2027-01-07T22:45:00Z")
+    for line in [
+      "SITE 51.48 0",
+      "HORIZON 175,20 175,70 185,70 185,20",
+      "TARGET M42 83.822 -5.391",
+      "GOAL M42 L 10 5",
+      "OPEN 2027-01-08T06:00:00Z",
+    ] {
+      expect send("script", line) == "OK"
+    }
+
+    expect send("script", "NEXT") == "FOCUS M42 83.822 -5.391 L"
+    expect send("script", "FOCUSED L") == "OK"
+    move_clock(-step)
+    expect send("script", "NEXT") == "WAIT 2027-01-07T22:45:00Z"
+  })
+}
+
 // A machine with no battery for its clock starts up in the past, until it can ask the network.
 test "nothing is planned while the clock is too early for the night, and then the night goes on" {
   wrong_time = each("2026-12-08T21:00:00Z", "1970-01-01T00:01:00Z")
