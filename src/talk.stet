@@ -53,10 +53,12 @@ fn respond(line: [u8]) -> Text {
 
   match protocol.parse(line) {
     :query(query) => commands.answer(database.state(), query)
-    :command(command) => database.change(rules.no_caller(), (state, tx) => {
+    :command(command) => database.change(rules.no_caller(), (state, _) => {
       // It's run at the second when it gets its turn, since an earlier time would eat into the 30
       // seconds before `start-by`.
-      claim before commands.run(_, _, at) { at == (old tx.now).seconds() }
+      claim before commands.run(_, _, at) {
+        last Clock.now() returned reading and at == reading.seconds()
+      }
 
       // The change is that one command, with nothing before it or after it.
       claim before commands.run(given, _, _) {
@@ -67,7 +69,8 @@ fn respond(line: [u8]) -> Text {
         any commands.run(left, _, _) returned reply { identical(left, state) and result == reply }
       }
 
-      now = Time.of(tx.now.seconds()) else panic("the clock is between 1970 and 9999")
+      // `tx.now` won't do, since it stays ahead of a clock that's been set back a little.
+      now = Time.of(Clock.now().seconds()) else panic("the clock is between 1970 and 9999")
       commands.run(edit state, command, now)
     })
   }
