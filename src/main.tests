@@ -237,6 +237,18 @@ test "a pause that's still being saved already holds back the next exposure" {
   })
 }
 
+// Each change takes the slow disk 2 seconds, so these would use up the 30 before start-by.
+test "a reply doesn't wait for the requests that were sent behind it" {
+  with_server(() => {
+    set_up_backyard()
+    open_and_focus("script")
+    set_disk_fault(:slow(2s))
+    goals = List.filled_by(20, i => "GOAL Polaris R {i + 1} 1")
+    expect is_frame(send("script", "NEXT\n{goals.join("\n")}"), 1)
+    for _ in goals { expect write_bytes("script", "", 3s).bytes() == "OK\n" }
+  })
+}
+
 test "of several scripts that ask at once, only one gets an exposure" {
   with_server(() => {
     set_up_backyard()
