@@ -39,6 +39,7 @@ pub fn handle_connection(edit connection: listener.Connection) {
     }
 
     connection.send("{reply}\n")
+    connection.flush()  // Or an offer would wait for every request that was sent behind it.
   }
 }
 
