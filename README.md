@@ -77,7 +77,9 @@ A request is one line of words. Unless it says otherwise below, the reply is `OK
 **What's shot next**
 - Of the unfinished goals that have room for a frame now, none disappears sooner than the one that `EXPOSE` or `FOCUS` names.
 - The script isn't told to wait past a time when a frame would fit, or to stop while one still would. A frame does fit at the time that `WAIT` gives.
-- It's told to report only a frame that's unreported, to pause only during clouds, and to focus only when that filter isn't in focus.
+- It's told to report exactly when a frame is unreported. Otherwise, until the night ends, clouds get no instruction but `PAUSED`.
+- It's told to pause only during clouds, and to focus only when that filter isn't in focus.
+- Each `EXPOSE` has a new number. No other reply to `NEXT` issues a frame, and only `FOCUS` changes the filter or the focus.
 
 **Your plan and your totals**
 - `SITE`, `HORIZON`, `TARGET`, `GOAL` and `DROP` each make just the change that was asked for. No other command changes your plan, and only `OPEN` and `CLOSE` change when the night ends.
@@ -96,6 +98,6 @@ The store also checks on every change, as the server runs, that only a kept fram
 ## What's only tested
 - **The astronomy.** It's compared with published examples, and agrees with a second method to a second of arc, at random places and times from 1970 to 2106. Both allow for precession, but not nutation, aberration or refraction.
 - **Parsing and wording.** Generated requests are read back, with angles of either sign. Random nights, in both hemispheres and with corrections along the way, are compared with a slow model, word for word.
-- **How ties are broken,** that `start-by` is as late as it can be, and that focus is kept through a wait. Those random nights check these too.
+- **How ties are broken,** and that `start-by` is as late as it can be. Those random nights check these too.
 - **Failures.** Confirmed totals and offers survive crashes, power failures and a bad disk. Pauses and corrections survive a power failure. Scripts can't race each other, and half a line isn't run.
 - **The built server.** test/run.py tries the largest plan, a full server, and that only its user can read the data.

@@ -240,6 +240,24 @@ pub fn State.next(edit self, now: Time) -> Instruction {
     @night is some(night) and night.filter == wish.goal.filter and not night.is_focused
   }
 
+  // An unreported frame comes before anything else, and clouds before any work.
+  claim if succeeds and old @last_frame is some(frame) and frame.verdict is none {
+    result is :report(_)
+  }
+
+  claim if succeeds and old @night is some(night) and night.is_cloudy and now < night.ends {
+    result is :report(_) | :paused
+  }
+
+  // No frame is issued, and no filter asked for, without telling the script. Each number is new.
+  claim if succeeds {
+    match result {
+      :expose(id, _, _) => id == ((old @last_frame)?.id else 0) + 1 and @night == old @night
+      :focus(_) => @last_frame == old @last_frame
+      else => identical(self, old self)
+    }
+  }
+
   // It may issue a frame, but it gives no verdict and brings no focus.
   claim if succeeds { frames_are_in_order(old self, self) }
   claim @last_frame == old @last_frame or @unreported_frame() is not none
