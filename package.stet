@@ -5,3 +5,5 @@ limits src/main.stet
   may edit $--data, data
   may read $BACKUP_SENT
   nobody may use saved_state.Tx.skip_proof
+  nobody may use saved_state.Tx.rollback
+  nobody may use saved_state.Tx.dry_run

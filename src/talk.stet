@@ -70,6 +70,9 @@ fn respond(line: [u8]) -> Text {
         any commands.run(left, _, _) returned reply { identical(left, state) and result == reply }
       }
 
+      // Only the command can refuse it.
+      claim if fails { commands.run failed _ }
+
       // `tx.now` won't do, since it stays ahead of a clock that's been set back a little.
       now = Time.of(Clock.now().seconds()) else panic("the clock is between 1970 and 9999")
       commands.run(edit state, command, now)
