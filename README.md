@@ -58,7 +58,7 @@ A request is one line of words. Unless it says otherwise below, the reply is `OK
 
 - **Angles** are decimal degrees, or `degrees:minutes:seconds`. A right ascension with colons is in hours, but **one without is in degrees**. Replies use decimal degrees.
 - **Times** are RFC 3339, such as `2027-01-08T06:00:00Z` or `2027-01-08T07:00:00+01:00`. Replies use UTC.
-- **The checked minutes** are the clock's whole minutes, from the one at or before the offer to the one at or after the exposure's latest end. The sky turns a quarter of a degree in a minute, so draw a thin mast wider than that.
+- **The checked minutes** are the clock's whole minutes, from the one at or before the offer to the one at or after the exposure's latest end. Between two of them a target can climb a quarter of a degree, and its azimuth can change by more, the higher it is. So draw a thin mast a little too tall, and at least a degree wide, which is enough up to an altitude of 75.
 - **A refusal** is `ERR`, a word from src/refusal.stet and an explanation, and changes nothing. The server closes the connection after `ERR unknown` (not a command), `ERR long` (a line over 256 KB), `ERR busy` (no room for the connection) and `ERR down` (the change may or may not have been saved).
 - **If the clock is set back** to over 24 hours before the night's end, `NEXT` gives `ERR clock` in place of new work. Ask again once the clock is right. If it was wrong when the night was opened, send `CLOSE` and `OPEN`.
 - **There's room** for 1,000 targets, 10,000 goals and 4,000 points in the outline. With all of those, `NEXT` takes about half a second.

@@ -53,6 +53,19 @@ test "a target moves a quarter of a degree a minute at most, wherever it's seen 
   expect change.abs() <= 251_000
 }
 
+// README.md's advice on how wide to draw a mast rests on this.
+test "within 75 degrees of the horizon, an azimuth changes by under a degree a minute" (
+  site: Site,
+  target: Coordinates,
+  at: Moment,
+) {
+  before = direction(site, target, at)
+  after = direction(site, target, at + 1m)
+  change = (after.azimuth - before.azimuth).abs()
+  is_steep = max(before.altitude.abs(), after.altitude.abs()) > 75 * angles.degree
+  expect is_steep or min(change, angles.full_turn - change) < angles.degree
+}
+
 // ## A second method
 // It uses the Earth rotation angle and the pole's X and Y, as in chapter 5 of the IERS Conventions
 // (2010), so it shares no formula or constant with the server.

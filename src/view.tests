@@ -1,3 +1,4 @@
+import ./angles { degree }
 import ./backyard { at, greenwich, m42, polaris, rooftops }
 import ./horizon { Point }
 
@@ -20,6 +21,23 @@ test "there's no window in the last seconds before a target is hidden" {
 
 test "a target that's always behind the wall has no window" {
   expect greenwich(rooftops).windows(polaris, at("07T17:00:00"), at("08T17:00:00")) == []
+}
+
+// The mast's azimuth and width are in tenths of a degree. The target passes it at 68 degrees up,
+// where its azimuth changes by 0.6 degrees a minute.
+fn slips_past_mast(azimuth: Int, width: Int) -> Bool {
+  corners = [(azimuth, 0), (azimuth, 75), (azimuth + width, 75), (azimuth + width, 0)]
+  points = corners.map(((tenths, up)) => Point { azimuth: tenths * 100_000, altitude: up * degree })
+  outline = Outline.of(points) else panic("the points are in order")
+  view = View { ..greenwich(rooftops), outline }
+  target = Coordinates { ..m42, declination: 30 * degree }
+  view.windows(target, at("07T22:00:00"), at("07T23:00:00")).size == 1
+}
+
+test "a high target can slip past a thin mast between checks, but not one that's a degree wide" {
+  azimuths = List.filled_by(20, i => 1_800 + i)
+  expect azimuths.any(azimuth => slips_past_mast(azimuth, 3))
+  expect not azimuths.any(azimuth => slips_past_mast(azimuth, 10))
 }
 
 // The claims about the sky all go through `shows`, so a slip there would leave them true.
