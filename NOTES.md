@@ -1,6 +1,8 @@
 # Notes
 
 ## Open questions
+- **Should the telescope wait for a target that's about to appear?** Here it doesn't, if anything else is in view. So a 10-minute frame of Polaris can begin a minute before a galaxy's only 14-minute gap, and leave too little of it for a 5-minute frame. The server could hold back a frame that would run into such a gap, at the cost of idle time and of rule 5.
+- **Should clouds that are reported before `OPEN` count?** Here they don't, since each night begins clear. `CLOUDS` is refused if the last night was closed, but gets `OK` if it just ran out. The pause could carry over until `CLEAR` instead.
 - **When is it dark?** The spec has no sun. The script opens the night at dusk and says when it ends. The server doesn't look at the sun or the moon.
 - **Does a target "disappear" if it only passes behind the chimney?** Here it does. The one that will be hidden first is shot first, even if it comes back later that night.
 - **May a script grade a frame while it takes the next?** Not here. It has to report each frame before it gets another.
@@ -25,5 +27,6 @@
 - A target that's exactly on the outline is hidden.
 - Each length of exposure is a goal of its own, in whole seconds up to a day.
 - Correcting a target's coordinates keeps its totals. Changes to the site, the outline, targets and goals apply from the next `NEXT`.
+- An angle is rounded to a millionth of a degree before its range is checked, so a right ascension of 359.9999996 is refused, as 360 is.
 - A name is one word of up to 64 bytes, and `Ha` isn't `ha`.
 - A connection may be silent for 25 hours, unless the server needs its place for another.

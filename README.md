@@ -89,7 +89,8 @@ A request is one line of words. Unless it says otherwise below, the reply is `OK
 
 **Where the proofs stop**
 - They begin with a request that's been parsed and has got its turn at the store, and end with an instruction that has yet to be worded and sent.
-- They take a target's computed direction as given, and trust the machine's clock. They say nothing about the sky between two checked minutes.
+- They take `View.shows` as given. That's the line that computes a target's direction at a minute and compares it with the outline, and it's only tested.
+- They trust the machine's clock, and say nothing about the sky between two checked minutes.
 - They take the store's word for what it saves, and for making one change at a time.
 - They're about requests that finish. They don't rule out a panic, which would end that connection and save nothing.
 
@@ -99,5 +100,5 @@ The store also checks on every change, as the server runs, that only a kept fram
 - **The astronomy.** It's compared with published examples, and agrees with a second method to a second of arc, at random places and times from 1970 to 2106. Both allow for precession, but not nutation, aberration or refraction.
 - **Parsing and wording.** Generated requests are read back, with angles of either sign. Random nights, in both hemispheres and with corrections along the way, are compared with a slow model, word for word.
 - **How ties are broken,** and that `start-by` is as late as it can be. Those random nights check these too.
-- **Failures.** Confirmed totals and offers survive crashes, power failures and a bad disk. Pauses and corrections survive a power failure. Scripts can't race each other, and half a line isn't run.
+- **Failures.** Confirmed totals and offers survive crashes, power failures and a bad disk. Pauses and corrections survive a power failure. Scripts can't race each other, half a line isn't run, and a reply doesn't wait for later requests.
 - **The built server.** test/run.py tries the largest plan, a full server, and that only its user can read the data.
