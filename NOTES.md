@@ -1,32 +1,36 @@
 # Notes
 
 ## Open questions
-- **Should the telescope wait for a target that's about to appear?** Here it doesn't, if anything else is in view. So a 10-minute frame of Polaris can begin a minute before a galaxy's only 14-minute gap, and leave too little of it for a 5-minute frame. The server could hold back a frame that would run into such a gap, at the cost of idle time and of rule 5.
-- **Should clouds that are reported before `OPEN` count?** Here they don't, since each night begins clear. `CLOUDS` is refused if the last night was closed, but gets `OK` if it just ran out. The pause could carry over until `CLEAR` instead.
-- **When is it dark?** The spec has no sun. The script opens the night at dusk and says when it ends. The server doesn't look at the sun or the moon.
-- **Does a target "disappear" if it only passes behind the chimney?** Here it does. The one that will be hidden first is shot first, even if it comes back later that night.
-- **May a script grade a frame while it takes the next?** Not here. It has to report each frame before it gets another.
-- **What if the machine's clock is wrong?** The server plans nothing while the clock is over 24 hours before the night's end. It believes any other reading, even one from before the night was opened, since a fast clock may have been put right. So a clock that's an hour slow can point the telescope at the roof, and one that jumps past the night's end gets `DONE`. To catch those, the script would have to send the time from a clock of its own.
+None.
 
 ## Rules that must always hold
 1. I'm never told to shoot my roof. An exposure is offered only if its target clears my horizon outline at every checked minute.
 2. Only the frames that I keep count toward a goal, and each counts once.
 3. After a filter change, I get no exposure until I've confirmed focus.
 4. I get no exposure while I'm paused, none that runs past the end of the night, and none for a goal that's finished.
-5. Of the targets that I could shoot now, I get the one that disappears first, and I'm not left idle while there is one.
+5. Of the goals that I could shoot now, I get the one that disappears first, and I'm not left idle while there is one. A goal disappears when its target is hidden or the moon bars it, whichever is first.
 6. A total that the server has confirmed is still there the next night, even after a crash.
-7. The server goes by the site, outline, targets and goals that I last sent, and correcting them never ends a pause.
+7. The server goes by the site, outline, targets, goals and moon limits that I last sent, and correcting them never ends a pause.
+8. I'm never offered an exposure that my moon limit bars at any checked minute, whenever it starts up to `start-by`.
+9. Setting a moon limit never changes a total, the focus or a pause.
 
 ## Other rules
 - There's one telescope and one night, which every connection shares. A night, its focus and its clouds outlast a dropped connection and a restart. A script that has moved the filter wheel by itself should send `REFOCUS`.
-- Each night begins clear and out of focus. One that has run out needn't be closed before the next is opened.
+- Each night begins clear and out of focus, so clouds that are reported before `OPEN` don't count. A night that has run out needn't be closed before the next is opened.
+- The script opens the night and says when it ends. The server doesn't work out when it's dark.
+- The server believes any reading of the clock that's within 24 hours of the night's end, or later, even one from before the night was opened.
+- One frame is out at a time. The script has to report it before it gets another.
 - An unreported frame outlasts its night, and its target can't be dropped until it's reported.
 - A report is taken at the script's word, even if it comes too soon for the exposure to have finished. It can't be changed, so to replace a frame that you reject later, raise the goal's count.
-- If targets disappear at the same time, or last until the night ends, the filter in place goes first. After that it's by target, filter and length, in order of their bytes and seconds.
+- The telescope doesn't idle for a target that's about to appear, if anything else can be shot.
+- Passing behind the chimney is disappearing, and so is being barred by the moon, even if the goal comes back later that night.
+- If goals disappear at the same time, or last until the night ends, the filter whose moon limit has the largest degrees in any step goes first, whatever the moon is doing. No limit counts as 0. Next comes the filter in place. After that it's by target, filter and length, in order of their bytes and seconds.
 - No time is set aside for focusing. If a target's window closes meanwhile, the next `NEXT` chooses again.
 - A target that's exactly on the outline is hidden.
+- The moon is up when its altitude is above 0, even behind the outline. While it's up, each step of a limit applies if the moon is at least that percent lit, and bars a target that's that many degrees from it, or fewer. Limits go by the figures that `MOON` gives, so the percent is the rounded one.
+- A moon limit belongs to a filter, for all targets, whether or not the filter has goals. It outlasts `DROP`.
 - Each length of exposure is a goal of its own, in whole seconds up to a day.
-- Correcting a target's coordinates keeps its totals. Changes to the site, the outline, targets and goals apply from the next `NEXT`.
+- Correcting a target's coordinates keeps its totals. Changes to the site, the outline, targets, goals and moon limits apply from the next `NEXT`.
 - An angle is rounded to a millionth of a degree before its range is checked, so a right ascension of 359.9999996 is refused, as 360 is.
 - A name is one word of up to 64 bytes, and `Ha` isn't `ha`.
 - A connection may be silent for 25 hours, unless the server needs its place for another.
