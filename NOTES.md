@@ -28,6 +28,7 @@ None.
 - No time is set aside for focusing. If a target's window closes meanwhile, the next `NEXT` chooses again.
 - A target that's exactly on the outline is hidden.
 - The moon is up when its altitude is above 0, even behind the outline. While it's up, each step of a limit applies if the moon is at least that percent lit, and bars a target that's that many degrees from it, or fewer. Limits go by the figures that `MOON` gives, so the percent is the rounded one.
+- The moon's direction is from the site, but its percent is the almanac's, from the Earth's center. `MOON` also answers for times from 1970 to 9999, with no promise of accuracy outside 2000 to 2100.
 - A moon limit belongs to a filter, for all targets, whether or not the filter has goals. It outlasts `DROP`.
 - Each length of exposure is a goal of its own, in whole seconds up to a day.
 - Correcting a target's coordinates keeps its totals. Changes to the site, the outline, targets, goals and moon limits apply from the next `NEXT`.

@@ -36,6 +36,7 @@ A request is one line of words. Unless it says otherwise below, the reply is `OK
 | `DROP target` | Forget a target, with its goals and their totals. |
 | `TARGETS` | Get `OK n`, and then n lines of `name ra dec`. |
 | `GOALS` | Get `OK n`, and then n lines of `target filter seconds wanted kept spoiled`. |
+| `MOON time` | Get `MOON azimuth altitude percent`: where the moon is from your site, without refraction, and how much of its disk is lit. |
 
 | The script sends | To |
 |-|-|

@@ -1,9 +1,11 @@
 // Carries out each request, and words its reply. Nothing here waits.
 import ./angles
 import ./goals { Goal, GoalKey }
+import ./moon { Moon }
 import ./names { Name }
 import ./promised
 import ./protocol { Command, Query }
+import ./refusal { Refusal }
 import ./sky { Coordinates }
 import ./state { Instruction, State, frames_are_in_order, totals_are_earned }
 import ./times { Time }
@@ -104,6 +106,10 @@ pub fn answer(state: State, query: Query) -> Text {
   match query {
     :targets => listing(state.targets.all().to_list().map(((name, at)) => format_target(name, at)))
     :goals => listing(state.goals.all().to_list().map(((key, goal)) => format_goal(key, goal)))
+    :moon(at) => {
+      site = state.site else fail Refusal.no_site
+      format_moon(moon.seen_from(site, Moment.from_seconds(at)))
+    }
   }
 }
 
@@ -133,4 +139,9 @@ fn format_target(name: Str, at: Coordinates) -> Text {
 
 fn format_goal(key: GoalKey, goal: Goal) -> Text {
   "{key.target} {key.filter} {key.seconds} {goal.wanted} {goal.kept} {goal.spoiled}"
+}
+
+fn format_moon(seen: Moon) -> Text {
+  at = seen.direction
+  "MOON {angles.format(at.azimuth)} {angles.format(at.altitude)} {seen.percent}"
 }

@@ -1,5 +1,4 @@
 import ./backyard { at }
-import ./refusal { Refusal }
 
 // The server without its disk, its network and its clock.
 type Server { state: State = State.new(), now: Time = at("07T21:00:00") }
@@ -54,6 +53,8 @@ test "a malformed request is told what's wrong" {
     ("GOAL M81 L 300 5", "no_target"),
     ("DROP M81", "no_target"),
     ("OPEN dawn", "bad_time"),
+    ("MOON tonight", "bad_time"),
+    ("MOON 2027-01-19T22:00:00Z", "no_site"),
     ("KEPT 0", "bad_number"),
     ("KEPT 1", "no_frame"),
     ("NEXT", "no_night"),
@@ -268,3 +269,15 @@ test "a corrected target keeps its totals, and is shot where it is now" {
     ("NEXT", "EXPOSE 2 M42 85.822 -5.391 L 60 2027-01-07T22:17:00Z"),
   ])
 }
+
+// ## The moon
+
+test "MOON needs only a site, and says where the moon is even when it's down" {
+  (day, expected) = each((19, "195.0 65.2 90"), (28, "84.8 -26.9 56"))
+  var server = server_after(["SITE 51.48 -0.12"])
+  reply = server.send("MOON 2027-01-{day}T22:00:00Z")
+  ["MOON", azimuth, altitude, percent] = reply.words().list() else panic("it has three figures")
+  expect "{in_tenths(azimuth)} {in_tenths(altitude)} {percent}" == expected
+}
+
+fn in_tenths(angle: Str) -> Text { (angle.to_float() else panic("it's a number")).to_fixed(1) }

@@ -11,7 +11,7 @@ const max_outline_points = 4_000
 
 pub type Request = query(Query) | command(Command)
 
-pub type Query = targets | goals
+pub type Query = targets | goals | moon(at: Time)
 
 pub type Command =
   | set_site(Site)
@@ -48,6 +48,7 @@ pub fn parse(line: [u8]) -> Request {
     "SPOILED" => :command(:report(parse_frame_id(only_argument(arguments)), :spoiled))
     "TARGETS" => without_arguments(arguments, :query(:targets))
     "GOALS" => without_arguments(arguments, :query(:goals))
+    "MOON" => :query(:moon(parse_time(only_argument(arguments))))
     else => fail Refusal.unknown
   }
 }

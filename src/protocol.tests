@@ -72,6 +72,7 @@ test "a word too many or too few is refused" {
     "DROP M",
     "GOAL M L 60 1",
     "OPEN 2027-01-08T06:00:00Z",
+    "MOON 2027-01-08T06:00:00Z",
     "FOCUSED L",
     "KEPT 1",
     "SPOILED 1",

@@ -9,6 +9,7 @@ pub table Refusal | explanation: Str {
   no_target       | "there's no such target"
   bad_time        | "a time is written like 2027-01-08T06:00:00Z"
   bad_end         | "a night has to end within the next 24 hours"
+  no_site         | "that needs a SITE"
   no_view         | "a night needs a SITE and a HORIZON"
   no_night        | "no night is open"
   night_open      | "a night is already open"

@@ -18,9 +18,23 @@ data PlaceOfDate { right_ascension: F64, declination: F64 }
 const j2000_seconds = 946_728_000.0  // Noon on 2000-01-01, as Unix time.
 
 pub fn direction(site: Site, target: Coordinates, at: Moment) -> Direction {
-  days = (F64(at.seconds()) - j2000_seconds) / 86_400.0
+  days = days_from_j2000(at)
   seen_from(site, precess(target, days), days)
 }
+
+// Takes radians along the ecliptic of that date, and north of it.
+pub fn ecliptic_direction(site: Site, longitude: F64, latitude: F64, at: Moment) -> Direction {
+  days = days_from_j2000(at)
+  tilt = (23.439291 - 0.0130042 * days / 36_525.0).to_radians()
+  across = latitude.cos() * longitude.sin()
+  x = latitude.cos() * longitude.cos()
+  y = across * tilt.cos() - latitude.sin() * tilt.sin()
+  z = across * tilt.sin() + latitude.sin() * tilt.cos()
+  place = PlaceOfDate { right_ascension: y.atan2(x), declination: z.atan2(x.hypot(y)) }
+  seen_from(site, place, days)
+}
+
+pub fn days_from_j2000(at: Moment) -> F64 { (F64(at.seconds()) - j2000_seconds) / 86_400.0 }
 
 // In these functions, `days` counts from J2000.
 fn seen_from(site: Site, place: PlaceOfDate, days: F64) -> Direction {
@@ -34,8 +48,7 @@ fn seen_from(site: Site, place: PlaceOfDate, days: F64) -> Direction {
   up = toward_pole * latitude.sin() + toward_meridian * latitude.cos()
   Direction {
     azimuth: from_radians(east.atan2(north)).floor_mod(angles.full_turn),
-    altitude: Elevation.of(from_radians(up.atan2(east.hypot(north))))
-      else panic("an altitude is at most a right angle"),
+    altitude: altitude_of(up, east.hypot(north)),
   }
 }
 
@@ -63,7 +76,11 @@ fn precess(target: Coordinates, days: F64) -> PlaceOfDate {
   PlaceOfDate { right_ascension: a.atan2(b) + z, declination: c.atan2(a.hypot(b)) }
 }
 
-fn radians(angle: Int) -> F64 { angles.to_degrees(angle).to_radians() }
+pub fn altitude_of(up: F64, across: F64) -> Elevation {
+  Elevation.of(from_radians(up.atan2(across))) else panic("an altitude is at most a right angle")
+}
+
+pub fn radians(angle: Int) -> F64 { angles.to_degrees(angle).to_radians() }
 
 fn from_radians(angle: F64) -> Int {
   angles.from_degrees(angle.to_degrees()) else panic("the angle is finite")
