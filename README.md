@@ -36,6 +36,9 @@ A request is one line of words. Unless it says otherwise below, the reply is `OK
 | `DROP target` | Forget a target, with its goals and their totals. |
 | `TARGETS` | Get `OK n`, and then n lines of `name ra dec`. |
 | `GOALS` | Get `OK n`, and then n lines of `target filter seconds wanted kept spoiled`. |
+| `MOONLIMIT filter percent,degrees …` | Replace that filter's moon limit, for all targets. Each step's percent is a whole number from 0 to 100, larger than the one before, and its degrees are from 0 to 180. |
+| `MOONLIMIT filter OFF` | Remove that filter's limit, if it has one. |
+| `MOONLIMITS` | Get `OK n`, and then n lines of `filter percent,degrees …`. |
 | `MOON time` | Get `MOON azimuth altitude percent`: where the moon is from your site, without refraction, and how much of its disk is lit. |
 
 | The script sends | To |

@@ -11,6 +11,9 @@ pub type Elevation = Int where -90 * degree <= it <= 90 * degree
 
 pub type Longitude = Int where -180 * degree <= it <= 180 * degree
 
+// The angle between two directions.
+pub type Separation = Int where 0 <= it <= 180 * degree
+
 // Reads "-5.391" or "-05:23:28" as degrees.
 pub fn parse_degrees(word: Str) -> Int? { from_degrees(try parse_number(word)) }
 

@@ -2,6 +2,7 @@
 import ./angles
 import ./goals { Goal, GoalKey }
 import ./moon { Moon }
+import ./moon_limit { MoonLimit }
 import ./names { Name }
 import ./promised
 import ./protocol { Command, Query }
@@ -41,6 +42,12 @@ pub fn run(edit state: State, command: Command, now: Time) -> Text {
   claim if succeeds {
     every key: GoalKey {
       state.goals.row(key)?.wanted == promised.wanted(old state, command, key)
+    }
+  }
+
+  claim if succeeds {
+    every name: Name {
+      state.moon_limits.row(name) == promised.moon_limit(old state, command, name)
     }
   }
 
@@ -90,6 +97,7 @@ pub fn run(edit state: State, command: Command, now: Time) -> Text {
     :set_target(name, coordinates) => state.set_target(name, coordinates)
     :drop_target(name) => state.drop_target(name)
     :set_goal(key, wanted) => state.set_goal(key, wanted)
+    :set_moon_limit(filter, limit) => state.set_moon_limit(filter, limit)
     :open_night(ends) => state.open_night(now, ends)
     :close_night => state.close_night()
     :set_cloudy(is_cloudy) => state.set_cloudy(is_cloudy)
@@ -110,6 +118,8 @@ pub fn answer(state: State, query: Query) -> Text {
       site = state.site else fail Refusal.no_site
       format_moon(moon.seen_from(site, Moment.from_seconds(at)))
     }
+    :moon_limits =>
+      listing(state.moon_limits.all().to_list().map(((name, limit)) => format_limit(name, limit)))
   }
 }
 
@@ -144,4 +154,9 @@ fn format_goal(key: GoalKey, goal: Goal) -> Text {
 fn format_moon(seen: Moon) -> Text {
   at = seen.direction
   "MOON {angles.format(at.azimuth)} {angles.format(at.altitude)} {seen.percent}"
+}
+
+fn format_limit(filter: Str, limit: MoonLimit) -> Text {
+  steps = limit.steps.map(step => "{step.percent},{angles.format(step.distance)}")
+  "{filter} {steps.join(" ")}"
 }

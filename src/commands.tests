@@ -5,7 +5,7 @@ type Server { state: State = State.new(), now: Time = at("07T21:00:00") }
 
 // Returns the reply, without a refusal's explanation.
 fn Server.send(edit self, line: Str) -> Text {
-  @respond(line) catch refusal { "ERR {refusal.name}" }
+  @respond(line) catch refusal { "ERR {refusal.word()}" }
 }
 
 fn Server.respond(edit self, line: Str) -> Text fails Refusal {
@@ -206,8 +206,15 @@ test "clouds and focusing each have to end before exposures go on" {
 
 test "nothing that the owner sends ends a pause" {
   (pause, reply) = each(("CLOUDS", "PAUSED"), ("REFOCUS", "FOCUS M42 83.822 -5.391 L"))
-  line =
-    each("SITE 51.5 0", "HORIZON 0,10", "TARGET M42 83.822 -5.391", "GOAL M42 L 60 5", "DROP M1")
+  line = each(
+    "SITE 51.5 0",
+    "HORIZON 0,10",
+    "TARGET M42 83.822 -5.391",
+    "GOAL M42 L 60 5",
+    "DROP M1",
+    "MOONLIMIT L 30,180",
+    "MOONLIMIT L OFF",
+  )
   var server = orion_night(["L 60 9"])
   server.focus_on("L")
   server.play([("TARGET M1 84 22", "OK"), (pause, "OK"), (line, "OK"), ("NEXT", reply)])
@@ -281,3 +288,57 @@ test "MOON needs only a site, and says where the moon is even when it's down" {
 }
 
 fn in_tenths(angle: Str) -> Text { (angle.to_float() else panic("it's a number")).to_fixed(1) }
+
+test "a malformed limit is told what's wrong, and leaves the old one" {
+  (words, refusal) = each(
+    ("L 40,180 40,60", "unsorted"),
+    ("L 10,60 40,90 39,180", "unsorted"),
+    ("L 101,60", "bad_number"),
+    ("L -1,60", "bad_number"),
+    ("L 10.5,60", "bad_number"),
+    ("L ,60", "bad_number"),
+    ("L 10,181", "bad_angle"),
+    ("L 10,-0.000001", "bad_angle"),
+    ("L 10,", "bad_angle"),
+    ("L 10", "bad_angle"),
+    ("L 10,60,70", "bad_angle"),
+    ("L OFF 10,60", "bad_angle"),
+    ("L off", "bad_angle"),
+    ("L", "arguments"),
+    ("OFF", "arguments"),
+    ("", "arguments"),
+    ("L\u{1b} 10,60", "bad_name"),
+  )
+  var server = server_after(["MOONLIMIT L 10,60 40,180"])
+  server.play([("MOONLIMIT {words}", "ERR {refusal}"), ("MOONLIMITS", "OK 1\nL 10,60 40,180")])
+}
+
+test "limits are replaced whole, listed in order of bytes, and outlast DROP" {
+  var server = server_after(["TARGET M81 149 69", "GOAL M81 L 60 5", "MOONLIMIT L 10,60 40,180"])
+  for limit in ["Hα 0,0", "b 100,180", "Ha 5,5", "L 20,90 30,45", "R 1,1", "R OFF", "SII OFF"] {
+    expect server.send("MOONLIMIT {limit}") == "OK"
+  }
+
+  server.play([
+    ("DROP M81", "OK"),
+    ("MOONLIMITS", "OK 4\nHa 5,5\nHα 0,0\nL 20,90 30,45\nb 100,180"),
+  ])
+}
+
+test "a limit may have ten steps" {
+  var server = Server {}
+  steps = List.filled_by(10, i => "{i},{i}").join(" ")
+  server.play([("MOONLIMIT L {steps}", "OK"), ("MOONLIMIT L {steps} 10,10", "ERR full")])
+}
+
+test "there's room for 100 limits, which can still be changed or removed" {
+  var server = Server {}
+  for i in 0..100 { expect server.send("MOONLIMIT f{i} 10,60") == "OK" }
+  server.play([
+    ("MOONLIMIT L 10,60", "ERR full"),
+    ("MOONLIMIT L OFF", "OK"),
+    ("MOONLIMIT f0 20,30", "OK"),
+    ("MOONLIMIT f0 OFF", "OK"),
+    ("MOONLIMIT L 10,60", "OK"),
+  ])
+}

@@ -1,6 +1,7 @@
 // What README.md promises of each command, for the claims on `commands.run`.
 import ./goals { Frame, GoalKey, Verdict }
 import ./horizon { Outline }
+import ./moon_limit { MoonLimit }
 import ./names { Name }
 import ./protocol { Command }
 import ./sky { Coordinates, Site }
@@ -15,6 +16,8 @@ pub spec fn is_accepted(before: State, command: Command, now: Time) -> Bool {
     :drop_target(name) => before.targets.has(name) and unreported?.goal.target != name
     :set_goal(key, _) =>
       before.targets.has(key.target) and (before.goals.has(key) or before.goals.size() < 10_000)
+    :set_moon_limit(named, limit) =>
+      limit is none or before.moon_limits.has(named) or before.moon_limits.size() < 100
     :open_night(ends) => before.site is not none
       and before.outline() is not none
       and (before.night?.ends else now) <= now < ends <= now + 86_400
@@ -57,6 +60,13 @@ pub spec fn wanted(before: State, command: Command, key: GoalKey) -> Size? {
     :set_goal(named, sent) if named == key => sent
     :drop_target(named) if named == key.target => none
     else => before.goals.row(key)?.wanted
+  }
+}
+
+pub spec fn moon_limit(before: State, command: Command, name: Name) -> MoonLimit? {
+  match command {
+    :set_moon_limit(named, sent) if named == name => sent
+    else => before.moon_limits.row(name)
   }
 }
 

@@ -1,17 +1,20 @@
 // Parses a line into a request. README.md lists the commands.
-import ./angles { Elevation, Longitude }
+import ./angles { Elevation, Longitude, Separation }
 import ./goals { FrameId, GoalKey, Seconds, Verdict }
 import ./horizon { Outline, Point, PointAzimuth }
+import ./moon { Percent }
+import ./moon_limit { MoonLimit, Step }
 import ./names { Name }
 import ./refusal { Refusal }
 import ./sky { Coordinates, Site }
 import ./times { Time }
 
 const max_outline_points = 4_000
+const max_limit_steps = 10
 
 pub type Request = query(Query) | command(Command)
 
-pub type Query = targets | goals | moon(at: Time)
+pub type Query = targets | goals | moon(at: Time) | moon_limits
 
 pub type Command =
   | set_site(Site)
@@ -19,6 +22,7 @@ pub type Command =
   | set_target(name: Name, coordinates: Coordinates)
   | drop_target(name: Name)
   | set_goal(key: GoalKey, wanted: Size)
+  | set_moon_limit(filter: Name, limit: MoonLimit?)
   | open_night(ends: Time)
   | close_night
   | set_cloudy(Bool)
@@ -37,6 +41,7 @@ pub fn parse(line: [u8]) -> Request {
     "TARGET" => :command(parse_target(arguments))
     "DROP" => :command(:drop_target(parse_name(only_argument(arguments))))
     "GOAL" => :command(parse_goal(arguments))
+    "MOONLIMIT" => :command(parse_moon_limit(arguments))
     "OPEN" => :command(:open_night(parse_time(only_argument(arguments))))
     "CLOSE" => without_arguments(arguments, :command(:close_night))
     "CLOUDS" => without_arguments(arguments, :command(:set_cloudy(true)))
@@ -49,6 +54,7 @@ pub fn parse(line: [u8]) -> Request {
     "TARGETS" => without_arguments(arguments, :query(:targets))
     "GOALS" => without_arguments(arguments, :query(:goals))
     "MOON" => :query(:moon(parse_time(only_argument(arguments))))
+    "MOONLIMITS" => without_arguments(arguments, :query(:moon_limits))
     else => fail Refusal.unknown
   }
 }
@@ -102,6 +108,24 @@ fn parse_goal(arguments: [Str]) -> Command {
   }
 
   :set_goal(key, Size.of(parse_number(wanted)) else fail Refusal.bad_number)
+}
+
+fn parse_moon_limit(arguments: [Str]) -> Command {
+  if arguments.size < 2 { fail Refusal.arguments }
+  filter = parse_name(arguments[0])
+  words = arguments[1..]
+  if words is ["OFF"] { return :set_moon_limit(filter, none) }
+  if words.size > max_limit_steps { fail Refusal.full }
+  limit = MoonLimit.of(words.map(word => parse_step(word))) else fail Refusal.unsorted_steps
+  :set_moon_limit(filter, limit)
+}
+
+fn parse_step(word: Str) -> Step {
+  [percent, degrees] = word.split(',').list() else fail Refusal.bad_angle
+  Step {
+    percent: Percent.of(parse_number(percent)) else fail Refusal.bad_number,
+    distance: Separation.of(parse_angle(degrees)) else fail Refusal.bad_angle,
+  }
 }
 
 fn parse_number(word: Str) -> Int { word.parse_digits(10) else fail Refusal.bad_number }

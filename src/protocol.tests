@@ -44,6 +44,16 @@ test "any goal is read as it was sent" (key: GoalKey, wanted: Size) {
     == :set_goal(key, wanted)
 }
 
+test "any moon limit is read as it was sent" (filter: Name, others: List<Step>, first: Step) {
+  var steps = ([first] + others).first_items(10).sorted_by(step => step.percent)
+  steps.dedup_by(step => step.percent)
+  words = steps.map(step => "{step.percent},{decimal(step.distance)}")
+  :set_moon_limit(named, limit) =
+    command_in("MOONLIMIT {filter} {words.join(" ")}") else panic("it sets a limit")
+  expect named == filter and limit?.steps == steps
+  expect command_in("MOONLIMIT {filter} OFF") == :set_moon_limit(filter, none)
+}
+
 test "what the script says is read as it was sent" (ends: Time, filter: Name, id: FrameId) {
   expect command_in("OPEN {times.format(ends)}") == :open_night(ends)
   expect command_in("FOCUSED {filter}") == :confirm_focus(filter)
@@ -84,7 +94,7 @@ test "a word too many or too few is refused" {
 
 // Otherwise "CLEAR soon" would end a pause.
 test "a command that takes no words refuses any" {
-  verb = each("CLOSE", "CLOUDS", "CLEAR", "REFOCUS", "NEXT", "TARGETS", "GOALS")
+  verb = each("CLOSE", "CLOUDS", "CLEAR", "REFOCUS", "NEXT", "TARGETS", "GOALS", "MOONLIMITS")
   expect parse("{verb} soon") fails Refusal.arguments
 }
 

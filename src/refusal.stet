@@ -1,4 +1,4 @@
-// Why a request was refused. The client gets "ERR", the case's name and its explanation.
+// Why a request was refused. The client gets "ERR", its word and its explanation.
 pub table Refusal | explanation: Str {
   unknown         | "there's no such command"
   arguments       | "that's the wrong number of arguments"
@@ -6,6 +6,7 @@ pub table Refusal | explanation: Str {
   bad_angle       | "an angle is malformed or out of range"
   bad_number      | "a number is malformed or out of range"
   unsorted        | "the points have to be in order of azimuth"
+  unsorted_steps  | "each step's percent has to be larger than the one before"
   no_target       | "there's no such target"
   bad_time        | "a time is written like 2027-01-08T06:00:00Z"
   bad_end         | "a night has to end within the next 24 hours"
@@ -21,4 +22,8 @@ pub table Refusal | explanation: Str {
   full            | "there's no room for more"
 }
 
-pub fn Refusal.reply(self) -> Text { "ERR {@name} {@explanation}" }
+pub fn Refusal.word(self) -> Str {
+  if self is :unsorted_steps { "unsorted" } else { @name }
+}
+
+pub fn Refusal.reply(self) -> Text { "ERR {@word()} {@explanation}" }

@@ -3,6 +3,7 @@ import server/saved_state
 import server/store
 import ./goals { Frame, FrameId, Goal, GoalKey, Verdict }
 import ./horizon { Outline }
+import ./moon_limit { MoonLimit }
 import ./names { Name }
 import ./night { Night }
 import ./planner { Wish }
@@ -13,6 +14,7 @@ import ./view { View, Window }
 
 const max_targets = 1_000
 const max_goals = 10_000
+const max_moon_limits = 100
 
 // There's only one outline, but it has a table so that each change needn't copy it.
 const outline_key = 0
@@ -22,6 +24,7 @@ pub type State {
   outlines: store.Table<Int, Outline> = store.Table(max_rows: 1),
   pub readonly targets: store.Table<Name, Coordinates> = store.Table(max_rows: max_targets),
   pub readonly goals: store.Table<GoalKey, Goal> = store.Table(max_rows: max_goals),
+  pub readonly moon_limits: store.Table<Name, MoonLimit> = store.Table(max_rows: max_moon_limits),
   pub readonly night: Night? = none,
 
   // This outlasts its night, so that a frame can still be reported the morning after.
@@ -129,6 +132,12 @@ pub fn State.set_goal(edit self, key: GoalKey, wanted: Size) {
   if @goals.update(key, goal => { goal.wanted = wanted }) { return }
   if @goals.size() >= max_goals { fail Refusal.full }
   @goals.insert(key, Goal { wanted })
+}
+
+pub fn State.set_moon_limit(edit self, filter: Name, limit: MoonLimit?) {
+  sent = limit else return @moon_limits.remove(filter)
+  if @moon_limits.size() >= max_moon_limits and not @moon_limits.has(filter) { fail Refusal.full }
+  @moon_limits.put(filter, sent)
 }
 
 // ## The night

@@ -1,0 +1,22 @@
+// How much moon a filter can stand.
+import server/store
+import ./angles { Separation }
+import ./moon { Percent }
+
+// A moon that's at least this much lit bars a target that's this far from it, or nearer.
+pub data Step { percent: Percent, distance: Separation }
+
+pub type MoonLimit { pub readonly steps: List<Step> }
+  claim @steps.size >= 1
+  claim every i in 1..@steps.size { @steps[i - 1].percent < @steps[i].percent }
+
+pub MoonLimit is store.Row
+
+// Returns none unless there's a step, and each percent is larger than the one before.
+pub fn MoonLimit.of(take steps: List<Step>) -> MoonLimit? {
+  claim if result is some(limit) { limit.steps == steps }
+
+  if steps.is_empty() { return none }
+  if not every i in 1..steps.size { steps[i - 1].percent < steps[i].percent } { return none }
+  MoonLimit { steps }
+}
