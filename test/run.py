@@ -1,11 +1,12 @@
 #!/usr/bin/env python3
 """Runs the built server on real sockets: the largest plan that it allows, a kill, a shutdown,
-its data folder, and more connections than it has room for."""
+its data folder, an older build's data, and more connections than it has room for."""
 import os
 import resource
 import socket
 import subprocess
 import time
+import zipfile
 from contextlib import contextmanager
 from datetime import datetime, timedelta, timezone
 from pathlib import Path
@@ -97,6 +98,20 @@ with running_server("--data", "garden", umask=0):
 
     second = subprocess.run([*COMMAND, "--data", "shed"], timeout=60)
     assert second.returncode == 1, "a server whose port is taken should fail"
+
+# The last build that had no moon limits saved this, after one kept frame.
+with zipfile.ZipFile(Path(__file__).with_name("before-moon-limits.zip")) as archive:
+    archive.extractall("attic")
+
+with running_server("--data", "attic"):
+    owner = Client()
+    owner.expect("MOONLIMITS", "OK 0")
+    owner.expect("MOONLIMIT L 30,180")
+
+with running_server("--data", "attic"):
+    owner = Client()
+    assert owner.listing("GOALS") == ["M81 L 300 9 1 0"]
+    assert owner.listing("MOONLIMITS") == ["L 30,180"]
 
 
 def allow_few_files():
