@@ -132,10 +132,11 @@ fn listing(lines: [Text]) -> Text {
 fn format_instruction(instruction: Instruction) -> Text {
   match instruction {
     :expose(id, wish, start_by) => {
-      target = format_target(wish.goal.target, wish.coordinates)
+      target = format_target(wish.goal.target, wish.subject.coordinates)
       "EXPOSE {id} {target} {wish.goal.filter} {wish.goal.seconds} {times.format(start_by)}"
     }
-    :focus(wish) => "FOCUS {format_target(wish.goal.target, wish.coordinates)} {wish.goal.filter}"
+    :focus(wish) =>
+      "FOCUS {format_target(wish.goal.target, wish.subject.coordinates)} {wish.goal.filter}"
     :wait(until) => "WAIT {times.format(until)}"
     :report(id) => "REPORT {id}"
     :paused => "PAUSED"

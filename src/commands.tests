@@ -342,3 +342,86 @@ test "there's room for 100 limits, which can still be changed or removed" {
     ("MOONLIMIT L 10,60", "OK"),
   ])
 }
+
+// The clock stands at 21:00 on that day of January 2027. Each goal is a target and a filter.
+fn moonlit_night(day: Int, ends: Str, goals: [Str]) -> Server {
+  var server = server_after([
+    "SITE 51.48 -0.12",
+    "HORIZON 0,20",
+    "TARGET M81 148.888333 69.065278",
+    "TARGET M42 83.822 -5.391",
+    "TARGET M1 83.633 22.014",
+  ])
+  for goal in goals { expect server.send("GOAL {goal} 300 9") == "OK" }
+  server.now = at("{day.zero_pad(2)}T21:00:00")
+  expect server.send("OPEN 2027-01-{ends}Z") == "OK"
+  server
+}
+
+const m81 = "M81 148.888333 69.065278"
+
+// The half moon goes behind the outline at about 22:50, and sets just before 01:10.
+test "the script waits for moonset, unless the moon is too thin or another filter can stand it" {
+  var server = moonlit_night(15, "16T06:00:00", ["M81 L"])
+  server.play([
+    ("MOONLIMIT L 30,180", "OK"),
+    ("NEXT", "WAIT 2027-01-16T01:10:00Z"),
+    ("MOONLIMIT L 70,180", "OK"),
+    ("NEXT", "FOCUS {m81} L"),
+    ("MOONLIMIT L 30,180", "OK"),
+    ("GOAL M81 Ha 300 9", "OK"),
+    ("NEXT", "FOCUS {m81} Ha"),
+  ])
+}
+
+test "the night is done if it ends before moonset" {
+  var server = moonlit_night(15, "15T23:00:00", ["M81 L"])
+  server.play([("MOONLIMIT L 30,180", "OK"), ("NEXT", "DONE")])
+}
+
+// The moon rises just after 22:31.
+test "luminance gets its turn before moonrise" {
+  var server = moonlit_night(26, "27T06:00:00", ["M81 L", "M42 Ha"])
+  server.play([
+    ("NEXT", "FOCUS M42 83.822 -5.391 Ha"),
+    ("FOCUSED Ha", "OK"),
+    ("NEXT", "EXPOSE 1 M42 83.822 -5.391 Ha 300 2027-01-27T00:19:00Z"),
+    ("KEPT 1", "OK"),
+    ("MOONLIMIT L 30,180", "OK"),
+    ("NEXT", "FOCUS {m81} L"),
+    ("FOCUSED L", "OK"),
+    ("NEXT", "EXPOSE 2 {m81} L 300 2027-01-26T22:26:00Z"),
+  ])
+}
+
+// The moon is 90 percent lit, 6 degrees from M1 and 57 from M81.
+test "every step that the moon has reached applies, and no other" {
+  (steps, target) = each(
+    ("20,3 80,30", "M81"),
+    ("20,3 95,30", "M1"),
+    ("20,30 80,3", "M81"),
+    ("90,30", "M81"),
+    ("91,30", "M1"),
+  )
+  var server = moonlit_night(19, "19T23:00:00", ["M81 Ha", "M1 Ha"])
+  expect server.send("MOONLIMIT Ha {steps}") == "OK"
+  expect server.send("NEXT").starts_with("FOCUS {target} ")
+}
+
+test "a new limit leaves the frame that's out, the pause and the focus as they were" {
+  var server = moonlit_night(15, "16T06:00:00", ["M81 L"])
+  server.play([("NEXT", "FOCUS {m81} L"), ("FOCUSED L", "OK")])
+  server.expect_frame(1)
+  server.play([
+    ("CLOUDS", "OK"),
+    ("MOONLIMIT L 30,180", "OK"),
+    ("NEXT", "REPORT 1"),
+    ("KEPT 1", "OK"),
+    ("GOALS", "OK 1\nM81 L 300 9 1 0"),
+    ("NEXT", "PAUSED"),
+    ("CLEAR", "OK"),
+    ("NEXT", "WAIT 2027-01-16T01:10:00Z"),
+    ("MOONLIMIT L OFF", "OK"),
+  ])
+  server.expect_frame(2)
+}

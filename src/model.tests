@@ -1,14 +1,17 @@
 // Plays random nights through the protocol, and judges each reply by a slow model of the README.
-// The model shares only `sky.direction` with the server, which has tests of its own.
+// The model shares only `sky.direction` and `moon.seen_from` with the server, which have tests of
+// their own.
 import sim
 import ./backyard { at }
 import ./commands
 import ./protocol
-import ./sky { Coordinates, Site }
+import ./sky { Coordinates, Direction, Site }
 import ./state { State }
 import ./times { Time }
+import ./moon
 
 const names: [Str; 3] = ["a", "b", "c"]
+const sidereal_day = 86_164
 
 data ModelGoal {
   star: Size,
@@ -29,6 +32,7 @@ type Model {
   site: (Int, Int) = (0, 0),
   stars: [(Int, Int); 3] = [(0, 0); 3],
   outline: List<(Int, Int)> = [],
+  limits: Map<Text, List<(Int, Int)>> = Map(),  // Each filter's percents and degrees.
 
   // These are in the order that GOALS lists them.
   goals: List<ModelGoal> = List.filled(6, ModelGoal { star: 0, filter: "", seconds: 0, wanted: 0 }),
@@ -75,35 +79,77 @@ fn Model.draw_outline(edit self) {
   @tell("HORIZON {@outline.map(((azimuth, altitude)) => "{azimuth},{altitude}").join(" ")}")
 }
 
+// Some steps are set at the moon's present percent or distance, so that it crosses them tonight.
+fn Model.set_limit(edit self, filter: Str) {
+  seen = moon.seen_from(@place(), Moment.from_seconds(@now))
+  distance = angle_between(@direction(Sim.below(3), @now / 60), seen.direction) / 1_000_000
+  var steps = List.filled_by(Sim.below(4), _ => {
+    percent = [Sim.below(101), seen.percent, min(seen.percent + 1, 100)][Sim.below(3)]
+    (percent, [Sim.below(181), 180, distance, 0][Sim.below(4)])
+  })
+
+  steps.sort_by(step => step.0)
+  steps.dedup_by(step => step.0)
+
+  words = steps.map(((percent, degrees)) => "{percent},{degrees}").join(" ")
+  @tell("MOONLIMIT {filter} {if steps.is_empty() { "OFF" } else { words }}")
+  @limits[filter] = steps
+}
+
 fn Model.open_night(edit self) {
   @ends = @now + 1 + Sim.below(9_000)
   (@filter, @is_focused, @is_cloudy) = ("", false, false)
   @tell("OPEN {times.format(@ends)}")
 }
 
-fn Model.is_in_view(self, star: Size, minute: Int) -> Bool {
+fn Model.place(self) -> Site {
+  Site { latitude: @site.0 * 1_000_000, longitude: @site.1 * 1_000_000 }
+}
+
+fn Model.direction(self, star: Size, minute: Int) -> Direction {
   (ra, dec) = @stars[star]
-  seen = sky.direction(
-    Site { latitude: @site.0 * 1_000_000, longitude: @site.1 * 1_000_000 },
+  sky.direction(
+    @place(),
     Coordinates { right_ascension: ra * 1_000_000, declination: dec * 1_000_000 },
     Moment.from_seconds(minute * 60),
   )
+}
+
+fn Model.is_in_view(self, star: Size, minute: Int) -> Bool {
+  seen = @direction(star, minute)
   (_, left) = @outline[seen.azimuth / 10_000_000]
   (_, right) = @outline[seen.azimuth / 10_000_000 + 1]
   seen.altitude * 10 > left * 10_000_000 + (right - left) * (seen.azimuth % 10_000_000)
 }
 
-// The last checked minute before the star is hidden, or else the end of the night.
-fn Model.in_view_until(self, star: Size, from: Int) -> Int {
+// In millionths of a degree, by the law of cosines.
+fn angle_between(a: Direction, b: Direction) -> Int {
+  [p, q, turn] = [a.altitude, b.altitude, a.azimuth - b.azimuth].map(
+    n => (F64(n) / 1e6).to_radians()
+  ) else panic("there are three")
+  cosine = p.sin() * q.sin() + p.cos() * q.cos() * turn.cos()
+  (cosine.acos().to_degrees() * 1e6).round().to_int() else panic("it's a cosine")
+}
+
+fn Model.is_barred(self, goal: ModelGoal, minute: Int) -> Bool {
+  steps = @limits.get(goal.filter) else return false
+  seen = moon.seen_from(@place(), Moment.from_seconds(minute * 60))
+  if seen.direction.altitude <= 0 { return false }
+  distance = angle_between(@direction(goal.star, minute), seen.direction)
+  steps.any(((percent, degrees)) => seen.percent >= percent and distance <= degrees * 1_000_000)
+}
+
+// The last checked minute before the goal is hidden or barred, or else the end of the night.
+fn Model.lasts_until(self, goal: ModelGoal, from: Int) -> Int {
   for minute in from / 60..=@ends.ceil_div(60) {
-    if not @is_in_view(star, minute) { return (minute - 1) * 60 }
+    if not @is_in_view(goal.star, minute) or @is_barred(goal, minute) { return (minute - 1) * 60 }
   }
 
   @ends
 }
 
 fn Model.fits(self, goal: ModelGoal, from: Int) -> Bool {
-  goal.kept < goal.wanted and from + 30 + goal.seconds <= @in_view_until(goal.star, from)
+  goal.kept < goal.wanted and from + 30 + goal.seconds <= @lasts_until(goal, from)
 }
 
 // Returns the position of the goal to shoot now.
@@ -111,7 +157,7 @@ fn Model.choice(self) -> Int? {
   List
     .filled_by(@goals.size, i => i)
     .filter(i => @fits(@goals[i], @now))
-    .min_by(i => (@in_view_until(@goals[i].star, @now), @goals[i].filter != @filter))
+    .min_by(i => (@lasts_until(@goals[i], @now), @goals[i].filter != @filter))
 }
 
 fn Model.idle_reply(self) -> Text {
@@ -146,7 +192,7 @@ fn Model.ask_for_work(edit self) {
   }
 
   @frames += 1
-  start_by = times.format(@in_view_until(goal.star, @now) - goal.seconds)
+  start_by = times.format(@lasts_until(goal, @now) - goal.seconds)
   expect reply == "EXPOSE {@frames} {target} {goal.filter} {goal.seconds} {start_by}"
   @now += goal.seconds + Sim.below(30)
   @report(index)
@@ -169,7 +215,7 @@ fn Model.set_goal(edit self, index: Int) {
 }
 
 fn Model.take_step(edit self) {
-  match Sim.below(26) {
+  match Sim.below(28) {
     0 => @draw_outline()
     1 => @set_goal(Sim.below(@goals.size))
     2 => @now += Sim.below(900)
@@ -188,6 +234,8 @@ fn Model.take_step(edit self) {
       @tell("DROP {names[star]}")
       @add_star(star)
     }
+    10 => @set_limit("Ha")
+    11 => @set_limit("L")
     else => @ask_for_work()
   }
 }
@@ -200,11 +248,11 @@ fn Model.expect_totals(edit self) {
   expect @send("GOALS") == "OK 6\n{totals.join("\n")}"
 }
 
-test "two nights go as the model says, in either hemisphere and at any longitude" {
+test "two nights go as the model says, in either hemisphere, at any longitude and under any moon" {
   simulate(() => {
     latitude = Sim.below(121) - 60
     longitude = Sim.below(351) - 175
-    evening = at("07T20:00:00") - longitude * 240
+    evening = at("07T20:00:00") - longitude * 240 + Sim.below(30) * sidereal_day
     var model = Model { now: evening + Sim.below(7_200), home: (latitude, longitude) }
     model.set_site()
     model.draw_outline()

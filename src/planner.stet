@@ -1,15 +1,14 @@
 // Chooses what to shoot next.
 import ./goals { GoalKey, Seconds }
 import ./names { Name }
-import ./sky { Coordinates }
 import ./times { Time }
-import ./view { View, Window }
+import ./view { Scan, Subject, View, Window }
 
 // The least time that a script is given to point the telescope and open the shutter.
 const seconds_to_start = 30
 
 // A goal that needs more frames.
-pub data Wish { goal: GoalKey, coordinates: Coordinates }
+pub data Wish { goal: GoalKey, subject: Subject }
 
 // A wish, and a window that's long enough for one of its frames.
 pub data Slot { wish: Wish, window: Window }
@@ -17,29 +16,30 @@ pub data Slot { wish: Wish, window: Window }
 // Returns the slot that begins soonest, and of those, the one that ends first. Any tie goes to the
 // filter that's already in place, and then to the first wish, so the telescope stays where it is.
 pub fn next_slot(view: View, wishes: [Wish], now: Time, night_ends: Time, filter: Name?) -> Slot? {
-  proved require night_ends - now <= 86_400
+  proved require 0 <= night_ends - now <= 86_400
   claim if result is some(slot) {
     wishes.has(slot.wish) and slot.is_usable(view, now, night_ends)
   }
 
-  // The slot ends only when its target disappears, or the night is over.
+  // The slot ends only when its goal disappears, or the night is over.
   claim if result is some(slot) {
     slot.window.until == night_ends
-      or not view.shows(slot.wish.coordinates, slot.window.until / 60 + 1)
+      or not view.allows(slot.wish.subject, slot.window.until / 60 + 1)
   }
 
   // No frame that would fit is passed over for a later or less urgent one.
   claim every wish in wishes { wish.can_wait_for(result?.window, view, now, night_ends) }
 
   var best: Slot? = none
-  var scanned: Coordinates? = none, windows = List<Window>()
+  var scan = Scan(view, now, night_ends), scanned: Subject? = none, windows = List<Window>()
   for wish in wishes {
-    invariant if scanned is some(target) { view.has_windows(target, now, night_ends, windows) }
+    invariant if scanned is some(subject) { view.has_windows(subject, now, night_ends, windows) }
 
-    // A target's wishes come together, so they can share one scan of the sky.
-    if scanned != wish.coordinates {
-      scanned = wish.coordinates
-      windows = view.windows(wish.coordinates, now, night_ends)
+    // A target's wishes come together, so they can share one scan of the sky. Those with the same
+    // limit can share its windows too.
+    if scanned != wish.subject {
+      scanned = wish.subject
+      windows = scan.windows(wish.subject)
     }
 
     window = first_with_room(windows, wish.goal.seconds) else continue
@@ -69,17 +69,18 @@ pub spec fn Slot.is_usable(self, view: View, now: Time, night_ends: Time) -> Boo
   now <= @window.from
     and @window.until <= night_ends
     and has_room(@window, @wish.goal.seconds)
-    and view.shows_throughout(@wish.coordinates, @window.from, @window.until)
+    and view.allows_throughout(@wish.subject, @window.from, @window.until)
 }
 
-// A frame that's offered at `start` would be in view throughout, and over in time.
+// A frame that's offered at `start` would be in view and clear of the moon throughout, and over in
+// time.
 pub spec fn Wish.fits(self, view: View, start: Int, night_ends: Time) -> Bool {
   end = start + 30 + @goal.seconds
-  end <= night_ends and view.shows_throughout(@coordinates, start, end)
+  end <= night_ends and view.allows_throughout(@subject, start, end)
 }
 
-// None of its frames fits before the chosen window. If one fits just as that begins, its target
-// stays in view to the end of it.
+// None of its frames fits before the chosen window. If one fits just as that begins, it can
+// still be shot to the end of it.
 pub spec fn Wish.can_wait_for(
   self,
   chosen: Window?,
@@ -91,7 +92,7 @@ pub spec fn Wish.can_wait_for(
     if now <= start and @fits(view, start, night_ends) {
       chosen is some(window)
         and (window.from < start
-          or (window.from == start and view.shows_throughout(@coordinates, start, window.until)))
+          or (window.from == start and view.allows_throughout(@subject, start, window.until)))
     }
   }
 }

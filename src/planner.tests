@@ -1,10 +1,11 @@
 import ./backyard { at, greenwich, m42, rooftops }
+import ./sky { Coordinates }
 
 // It follows M42 through the gap, about 20 minutes behind.
 const follower = Coordinates { ..m42, right_ascension: m42.right_ascension + 5_000_000 }
 
 fn wish(target: Name, coordinates: Coordinates, filter: Name, seconds: Seconds) -> Wish {
-  Wish { goal: GoalKey { target, filter, seconds }, coordinates }
+  Wish { goal: GoalKey { target, filter, seconds }, subject: Subject { coordinates } }
 }
 
 // Returns the target, the filter and when to begin.

@@ -1,7 +1,7 @@
 // Where things are in the sky. The formulas are from Meeus, Astronomical Algorithms, chapters 12,
 // 13 and 21. They leave out nutation and aberration, which come to less than a minute of arc, and
 // refraction, which only lifts a target further above the outline.
-import ./angles { Bearing, Elevation, Longitude }
+import ./angles { Bearing, Elevation, Longitude, Separation }
 
 // A place among the stars, for the equinox J2000.
 pub data Coordinates { right_ascension: Bearing, declination: Elevation }
@@ -32,6 +32,15 @@ pub fn ecliptic_direction(site: Site, longitude: F64, latitude: F64, at: Moment)
   z = across * tilt.sin() + latitude.sin() * tilt.cos()
   place = PlaceOfDate { right_ascension: y.atan2(x), declination: z.atan2(x.hypot(y)) }
   seen_from(site, place, days)
+}
+
+pub fn separation(a: Direction, b: Direction) -> Separation {
+  (turn, first, second) = (radians(b.azimuth - a.azimuth), radians(a.altitude), radians(b.altitude))
+  sideways = second.cos() * turn.sin()
+  upward = first.cos() * second.sin() - first.sin() * second.cos() * turn.cos()
+  along = first.sin() * second.sin() + first.cos() * second.cos() * turn.cos()
+  Separation.of(from_radians(sideways.hypot(upward).atan2(along)))
+    else panic("two directions are at most half a turn apart")
 }
 
 pub fn days_from_j2000(at: Moment) -> F64 { (F64(at.seconds()) - j2000_seconds) / 86_400.0 }

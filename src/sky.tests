@@ -66,6 +66,18 @@ test "within 75 degrees of the horizon, an azimuth changes by under a degree a m
   expect is_steep or min(change, angles.full_turn - change) < angles.degree
 }
 
+test "Arcturus and Spica are as far apart as in Meeus's example 17.a" {
+  arcturus = Direction { azimuth: 213_915_400, altitude: 19_182_500 }
+  spica = Direction { azimuth: 201_298_300, altitude: -11_161_400 }
+  expect is_near(separation(arcturus, spica), 32.793, 0.0001)
+}
+
+test "a direction is no distance from itself, and half a turn from its opposite" (a: Direction) {
+  opposite = Direction { azimuth: (a.azimuth + 180_000_000) % 360_000_000, altitude: -a.altitude }
+  expect separation(a, a) == 0
+  expect separation(a, opposite) == 180_000_000
+}
+
 // ## A second method
 // It uses the Earth rotation angle and the pole's X and Y, as in chapter 5 of the IERS Conventions
 // (2010), so it shares no formula or constant with the server.

@@ -10,7 +10,7 @@ import ./planner { Wish }
 import ./refusal { Refusal }
 import ./sky { Coordinates, Site }
 import ./times { Time }
-import ./view { View, Window }
+import ./view { Subject, View, Window }
 
 const max_targets = 1_000
 const max_goals = 10_000
@@ -177,17 +177,15 @@ pub type Instruction =
   | done
 
 pub fn State.next(edit self, now: Time) -> Instruction {
-  // The saved target clears the saved outline, whenever the exposure begins up to `start_by`.
+  // The saved target clears the saved outline, and its filter's saved limit doesn't bar it,
+  // whenever the exposure begins up to `start_by`.
   claim if succeeds and result is :expose(_, wish, start_by) {
-    @targets.row(wish.goal.target) == wish.coordinates
+    @targets.row(wish.goal.target) == wish.subject.coordinates
+      and @moon_limits.row(wish.goal.filter) == wish.subject.limit
       and now + 30 <= start_by
       and @site is some(site)
       and @outline() is some(outline)
-      and View { site, outline }.shows_throughout(
-        wish.coordinates,
-        now,
-        start_by + wish.goal.seconds,
-      )
+      and View { site, outline }.allows_throughout(wish.subject, now, start_by + wish.goal.seconds)
   }
 
   // Nothing is planned for a time that can't be part of this night.
@@ -215,7 +213,7 @@ pub fn State.next(edit self, now: Time) -> Instruction {
   claim if succeeds and result is :expose(_, wish, _) | :focus(wish) and @night is some(night) {
     @wants(wish) and wish.fits(@view(), now, night.ends) and every rival in @wishes() {
       if rival.fits(@view(), now, night.ends) {
-        @view().lasts_as_long(rival.coordinates, wish.coordinates, now, night.ends)
+        @view().lasts_as_long(rival.subject, wish.subject, now, night.ends)
       }
     }
   }
@@ -346,7 +344,8 @@ fn State.wishes(self) -> List<Wish> {
   for (key, goal) in @goals.all().to_list() {
     if goal.is_finished() { continue }
     coordinates = @targets.get(key.target) else panic("a goal is dropped with its target")
-    wishes.push(Wish { goal: key, coordinates })
+    subject = Subject { coordinates, limit: @moon_limits.get(key.filter) }
+    wishes.push(Wish { goal: key, subject })
   }
 
   wishes
@@ -355,5 +354,6 @@ fn State.wishes(self) -> List<Wish> {
 spec fn State.wants(self, wish: Wish) -> Bool {
   @goals.row(wish.goal) is some(goal)
     and goal.kept < goal.wanted
-    and @targets.row(wish.goal.target) == wish.coordinates
+    and @targets.row(wish.goal.target) == wish.subject.coordinates
+    and @moon_limits.row(wish.goal.filter) == wish.subject.limit
 }

@@ -1,88 +1,136 @@
-// When a target can be seen from the backyard.
+// When a target can be shot from the backyard, given the rooftops and the moon.
+import ./angles { Separation }
 import ./horizon { Outline }
-import ./sky { Coordinates, Site }
+import ./moon { Moon }
+import ./moon_limit { MoonLimit }
+import ./sky { Coordinates, Direction, Site }
 import ./times { Minute, Time }
 
 pub data View { site: Site, outline: Outline }
 
-// A stretch of time in which a target is in view.
+// A target, with the moon limit of the filter that it's to be shot through.
+pub data Subject { coordinates: Coordinates, limit: MoonLimit? = none }
+
+// A stretch of time in which a subject can be shot.
 pub data Window { from: Time, until: Time }
 
-pub fn View.shows(self, target: Coordinates, minute: Minute) -> Bool {
+// ## What the claims mean
+
+pub spec fn View.shows(self, target: Coordinates, minute: Minute) -> Bool {
   @outline.is_cleared_by(sky.direction(@site, target, Moment.from_seconds(minute * 60)))
+}
+
+pub spec fn View.moon_bars(self, subject: Subject, minute: Minute) -> Bool {
+  limit = subject.limit else return false
+  at = Moment.from_seconds(minute * 60)
+  seen = moon.seen_from(@site, at)
+  distance = sky.separation(sky.direction(@site, subject.coordinates, at), seen.direction)
+  seen.direction.altitude > 0
+    and any step in limit.steps { step.percent <= seen.percent and distance <= step.distance }
+}
+
+pub spec fn View.allows(self, subject: Subject, minute: Minute) -> Bool {
+  @shows(subject.coordinates, minute) and not @moon_bars(subject, minute)
 }
 
 // The checked minutes are the whole minutes of the clock, from the one at or before `from` to the
 // one at or after `until`. So even the shortest exposure is checked on both sides.
-pub spec fn View.shows_throughout(self, target: Coordinates, from: Int, until: Int) -> Bool {
+pub spec fn View.allows_throughout(self, subject: Subject, from: Int, until: Int) -> Bool {
   every minute: Minute {
-    if from - 60 < minute * 60 < until + 60 { @shows(target, minute) }
+    if from - 60 < minute * 60 < until + 60 { @allows(subject, minute) }
   }
 }
 
-// Between two times, the target doesn't disappear before the other does.
+// Between two times, the subject doesn't disappear before the other does.
 pub spec fn View.lasts_as_long(
   self,
-  target: Coordinates,
-  other: Coordinates,
+  subject: Subject,
+  other: Subject,
   from: Time,
   until: Time,
 ) -> Bool {
   every end: Time {
-    if end <= until and @shows_throughout(other, from, end) { @shows_throughout(target, from, end) }
+    if end <= until and @allows_throughout(other, from, end) {
+      @allows_throughout(subject, from, end)
+    }
   }
 }
 
-// These are all the times that the target is in view, between two others.
+// These are all the times that the subject can be shot, between two others.
 pub spec fn View.has_windows(
   self,
-  target: Coordinates,
+  subject: Subject,
   from: Time,
   until: Time,
   windows: [Window],
 ) -> Bool {
-  are_in_view = every window in windows {
+  are_allowed = every window in windows {
     from <= window.from < window.until <= until
-      and @shows_throughout(target, window.from, window.until)
+      and @allows_throughout(subject, window.from, window.until)
   }
 
-  // A window ends only when the target disappears, or the time is up.
+  // A window ends only when the subject disappears, or the time is up.
   are_whole = every window in windows {
-    window.until == until or not @shows(target, window.until / 60 + 1)
+    window.until == until or not @allows(subject, window.until / 60 + 1)
   }
 
   miss_nothing = every start: Time {
     every end: Time {
-      if from <= start < end <= until and @shows_throughout(target, start, end) {
+      if from <= start < end <= until and @allows_throughout(subject, start, end) {
         any window in windows { window.from <= start and end <= window.until }
       }
     }
   }
 
-  are_in_view and are_whole and miss_nothing
+  are_allowed and are_whole and miss_nothing
 }
 
-// Returns the target's windows between two times, in order.
-pub fn View.windows(self, target: Coordinates, from: Time, until: Time) -> List<Window> {
-  // It looks at every minute while all the other requests wait, so it's never given over a day.
-  proved require until - from <= 86_400
-  claim @has_windows(target, from, until, result)
+// ## Finding the windows
 
-  var windows = List<Window>(), minute = from / 60
-  while minute * 60 < until {
+// The sky at each checked minute between two times. The astronomy is too slow to repeat for every
+// goal, so this keeps the moon's part of it, and the latest target's.
+pub type Scan {
+  pub readonly view: View,
+  pub readonly from: Time,
+  pub readonly until: Time,
+  moons: List<Moon>,
+  target: Coordinates? = none,
+  sightings: List<Sighting> = [],
+  moon_distances: List<Separation> = [],  // This stays empty until a limit needs it.
+}
+
+// A target at one minute.
+data Sighting { direction: Direction, is_shown: Bool }
+
+pub fn Scan.new(take view: View, from: Time, until: Time) -> Scan {
+  // It looks at every minute while all the other requests wait, so it's never given over a day.
+  proved require 0 <= until - from <= 86_400
+
+  count = until.ceil_div(60) - from / 60 + 1
+  moons = List.filled_by(count, i => moon.seen_from(view.site, start_of(from / 60 + i)))
+  Scan { view, from, until, moons }
+}
+
+// Returns the subject's windows, in order.
+pub fn Scan.windows(edit self, subject: Subject) -> List<Window> {
+  claim @view.has_windows(subject, @from, @until, result)
+
+  @follow(subject)
+  var windows = List<Window>(), minute = @from / 60
+  while minute * 60 < @until {
     invariant every start: Time {
       every end: Time {
-        if from <= start < end <= until
+        if @from <= start < end <= @until
             and start < minute * 60
-            and @shows_throughout(target, start, end) {
+            and @view.allows_throughout(subject, start, end) {
           any window in windows { window.from <= start and end <= window.until }
         }
       }
     }
 
-    if @shows(target, minute) {
-      last = @last_minute_in_view(target, minute, until)
-      window = Window { from: max(minute * 60, from), until: min(last * 60, until) }
+    if @allows(subject, minute) {
+      last = @last_minute_allowed(subject, minute)
+      window = Window { from: max(minute * 60, @from), until: min(last * 60, @until) }
       if window.from < window.until { windows.push(window) }
       minute = last
     }
@@ -94,15 +142,42 @@ pub fn View.windows(self, target: Coordinates, from: Time, until: Time) -> List<
 }
 
 // It looks no further than the first minute at or after `until`.
-fn View.last_minute_in_view(self, target: Coordinates, first: Minute, until: Time) -> Minute {
+fn Scan.last_minute_allowed(self, subject: Subject, first: Minute) -> Minute {
   claim result >= first
   claim every minute: Minute {
-    if first < minute <= result { @shows(target, minute) }
+    if first < minute <= result { @view.allows(subject, minute) }
   }
 
-  claim result * 60 >= until or not @shows(target, result + 1)
+  claim result * 60 >= @until or not @view.allows(subject, result + 1)
 
   var last = first
-  while last * 60 < until and @shows(target, last + 1) { last += 1 }
+  while last * 60 < @until and @allows(subject, last + 1) { last += 1 }
   last
 }
+
+fn Scan.allows(self, subject: Subject, minute: Minute) -> Bool {
+  i = minute - @from / 60
+  @sightings[i].is_shown
+    and not (subject.limit is some(limit) and limit.bars(@moons[i], @moon_distances[i]))
+}
+
+fn Scan.follow(edit self, subject: Subject) {
+  target = subject.coordinates
+  if @target != target {
+    @target = target
+    @sightings = List.filled_by(@moons.size, i => @view.sighting(target, @from / 60 + i))
+    @moon_distances = []
+  }
+
+  if subject.limit is not none and @moon_distances.is_empty() {
+    @moon_distances =
+      List.filled_by(@moons.size, i => sky.separation(@sightings[i].direction, @moons[i].direction))
+  }
+}
+
+fn View.sighting(self, target: Coordinates, minute: Minute) -> Sighting {
+  direction = sky.direction(@site, target, start_of(minute))
+  Sighting { direction, is_shown: @outline.is_cleared_by(direction) }
+}
+
+fn start_of(minute: Minute) -> Moment { Moment.from_seconds(minute * 60) }

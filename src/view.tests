@@ -4,6 +4,11 @@ import ./horizon { Point }
 
 fn window(from: Str, until: Str) -> Window { Window { from: at(from), until: at(until) } }
 
+fn View.windows(self, target: Coordinates, from: Time, until: Time) -> List<Window> {
+  var scan = Scan(self, from, until)
+  scan.windows(Subject { coordinates: target })
+}
+
 // A separate calculation has it hidden from 22:11 to 22:44, and again from 00:12.
 test "Orion is seen on each side of the chimney, as it crosses the meridian at 22:28" {
   expect greenwich(rooftops).windows(m42, at("07T17:00:00"), at("08T06:00:00"))
@@ -40,7 +45,6 @@ test "a high target can slip past a thin mast between checks, but not one that's
   expect not azimuths.any(azimuth => slips_past_mast(azimuth, 10))
 }
 
-// The claims about the sky all go through `shows`, so a slip there would leave them true.
 test "a target that's exactly on the outline as the minute begins is hidden" (
   site: Site,
   target: Coordinates,
@@ -49,6 +53,6 @@ test "a target that's exactly on the outline as the minute begins is hidden" (
   altitude = sky.direction(site, target, Moment.epoch() + 1m * minute).altitude
   for height in max(altitude - 1, -90_000_000)..=altitude {
     outline = Outline.of([Point { azimuth: 0, altitude: height }]) else panic("there's a point")
-    expect View { site, outline }.shows(target, minute) == (height < altitude)
+    expect View { site, outline }.sighting(target, minute).is_shown == (height < altitude)
   }
 }

@@ -46,11 +46,15 @@ def running_server(*flags, **options):
         server.wait()
 
 
+def draw_outline(client, lowest):
+    points = (f"{i * 0.09:.15f},{lowest + i % 7:.15f}" for i in range(4000))
+    client.expect("HORIZON " + " ".join(points))
+
+
 def load_largest_plan(client):
     """Every target stays in view for the whole of the longest night, so every minute is checked."""
     client.expect("SITE 51.48 0")
-    points = (f"{i * 0.09:.15f},{10 + i % 7:.15f}" for i in range(4000))
-    client.expect("HORIZON " + " ".join(points))
+    draw_outline(client, 10)
     for target in range(1000):
         client.expect(f"TARGET {target:064} {target * 0.36} 80")
         for band in range(10):
@@ -58,6 +62,28 @@ def load_largest_plan(client):
 
     ends = datetime.now(timezone.utc) + timedelta(hours=23, minutes=59)
     client.expect(f"OPEN {ends.isoformat()}")
+
+
+def set_most_limits(client):
+    """At one of the poles the moon is up for most of the day, or all of it. Every step has to be
+    tried there, since no two limits are alike, and none bars a target."""
+    draw_outline(client, -89)
+    client.expect("SITE 90 0")
+    midway = datetime.now(timezone.utc) + timedelta(hours=12)
+    if float(client.ask(f"MOON {midway.isoformat()}").split()[2]) < 0:
+        client.expect("SITE -90 0")
+
+    for band in range(100):
+        steps = (f"{percent},{20 - band / 10:.1f}" for percent in range(10))
+        client.expect(f"MOONLIMIT {band:064} " + " ".join(steps))
+
+
+def timed_next(client):
+    began = time.monotonic()
+    offer = client.ask("NEXT")
+    seconds = time.monotonic() - began
+    print(f"NEXT took {seconds:.2f} s")
+    return offer, seconds
 
 
 first = f"{0:064}"  # The name of the first target, and of the first filter.
@@ -68,13 +94,15 @@ with running_server():
     script.expect("NEXT", f"FOCUS {first} 0 80 {first}")
     script.expect(f"FOCUSED {first}")
 
-    began = time.monotonic()
-    offer = script.ask("NEXT")
-    seconds = time.monotonic() - began
-    print(f"NEXT took {seconds:.2f} s")
+    offer, seconds = timed_next(script)
     assert offer.startswith(f"EXPOSE 1 {first} 0 80 {first} 300 "), offer
     assert seconds < 10, "that's too much of the 30 s that a script has to start"
     script.expect("KEPT 1")
+
+    set_most_limits(script)
+    offer, seconds = timed_next(script)
+    assert offer.startswith(f"EXPOSE 2 {first} 0 80 {first} 300 "), offer
+    assert seconds <= 2, "NEXT is promised in two seconds, with the most limits"
 
 with running_server() as server:
     owners = [Client() for _ in range(20)]
@@ -83,8 +111,10 @@ with running_server() as server:
         assert len(goals) == 10_000 and goals[0] == f"{first} {first} 300 2 1 0", goals[0]
 
     assert len(owners[0].listing("TARGETS")) == 1000
+    owners[0].expect("SPOILED 2")
     owners[0].expect(f"DROP {first}")
     assert len(owners[1].listing("GOALS")) == 9990
+    assert len(owners[1].listing("MOONLIMITS")) == 100
 
     server.terminate()
     assert server.wait(10) == 0, "the server didn't stop cleanly"
