@@ -408,6 +408,38 @@ test "every step that the moon has reached applies, and no other" {
   expect server.send("NEXT").starts_with("FOCUS {target} ")
 }
 
+test "a tie goes to the filter with the largest degrees in any step, even at new moon" {
+  var server = moonlit_night(7, "08T06:00:00", ["M81 Ha", "M81 L"])
+  server.play([
+    ("NEXT", "FOCUS {m81} Ha"),
+    ("FOCUSED Ha", "OK"),
+    ("MOONLIMIT Ha 50,30", "OK"),
+    ("MOONLIMIT L 30,180", "OK"),
+    ("NEXT", "FOCUS {m81} L"),
+    ("MOONLIMIT L OFF", "OK"),
+    ("NEXT", "FOCUS {m81} Ha"),
+    ("MOONLIMIT L 10,5 20,31 30,5", "OK"),
+    ("NEXT", "FOCUS {m81} L"),
+  ])
+}
+
+test "if their largest degrees are equal, the filter in place stays" {
+  (ha, luminance) = each(("50,30", "10,5 90,30"), ("0,0", "OFF"))
+  var server = moonlit_night(7, "08T06:00:00", ["M81 L"])
+  server.play([
+    ("NEXT", "FOCUS {m81} L"),
+    ("GOAL M81 Ha 300 9", "OK"),
+    ("MOONLIMIT Ha {ha}", "OK"),
+    ("MOONLIMIT L {luminance}", "OK"),
+    ("NEXT", "FOCUS {m81} L"),
+  ])
+}
+
+test "a goal that disappears sooner still goes before one with a wider limit" {
+  var server = moonlit_night(7, "08T06:00:00", ["M81 L", "M42 Ha"])
+  server.play([("MOONLIMIT L 30,180", "OK"), ("NEXT", "FOCUS M42 83.822 -5.391 Ha")])
+}
+
 test "a new limit leaves the frame that's out, the pause and the focus as they were" {
   var server = moonlit_night(15, "16T06:00:00", ["M81 L"])
   server.play([("NEXT", "FOCUS {m81} L"), ("FOCUSED L", "OK")])

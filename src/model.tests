@@ -157,7 +157,18 @@ fn Model.choice(self) -> Int? {
   List
     .filled_by(@goals.size, i => i)
     .filter(i => @fits(@goals[i], @now))
-    .min_by(i => (@lasts_until(@goals[i], @now), @goals[i].filter != @filter))
+    .min_by(
+      i => (
+        @lasts_until(@goals[i], @now),
+        -@largest_degrees(@goals[i].filter),
+        @goals[i].filter != @filter,
+      )
+    )
+}
+
+fn Model.largest_degrees(self, filter: Str) -> Int {
+  steps = @limits.get(filter) else return 0
+  steps.max_by(step => step.1)?.1 else 0
 }
 
 fn Model.idle_reply(self) -> Text {

@@ -26,3 +26,7 @@ pub fn MoonLimit.bars(self, moon: Moon, distance: Separation) -> Bool {
   moon.direction.altitude > 0
     and @steps.any(step => moon.percent >= step.percent and distance <= step.distance)
 }
+
+pub fn MoonLimit.largest_distance(self) -> Separation {
+  @steps.map(step => step.distance).max() else panic("a limit has a step")
+}

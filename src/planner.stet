@@ -14,6 +14,7 @@ pub data Wish { goal: GoalKey, subject: Subject }
 pub data Slot { wish: Wish, window: Window }
 
 // Returns the slot that begins soonest, and of those, the one that ends first. Any tie goes to the
+// filter that keeps furthest from the moon, since it has the fewest chances. Then it goes to the
 // filter that's already in place, and then to the first wish, so the telescope stays where it is.
 pub fn next_slot(view: View, wishes: [Wish], now: Time, night_ends: Time, filter: Name?) -> Slot? {
   proved require 0 <= night_ends - now <= 86_400
@@ -61,8 +62,9 @@ fn first_with_room(windows: [Window], seconds: Seconds) -> Window? {
 }
 
 // The lowest rank is best.
-fn Slot.rank(self, filter: Name?) -> (Time, Time, Bool) {
-  (@window.from, @window.until, filter != @wish.goal.filter)
+fn Slot.rank(self, filter: Name?) -> (Time, Time, Int, Bool) {
+  moon_distance = @wish.subject.limit?.largest_distance() else 0
+  (@window.from, @window.until, -moon_distance, filter != @wish.goal.filter)
 }
 
 pub spec fn Slot.is_usable(self, view: View, now: Time, night_ends: Time) -> Bool {
