@@ -1,7 +1,9 @@
 // Chooses what to shoot next.
+part proofs/planner
+
 import ./goals { GoalKey, Seconds }
 import ./names { Name }
-import ./times { Time }
+import ./times { Minute, Time }
 import ./view { Scan, Subject, View, Window }
 
 // The least time that a script is given to point the telescope and open the shutter.
@@ -19,7 +21,7 @@ pub data Slot { wish: Wish, window: Window }
 pub fn next_slot(view: View, wishes: [Wish], now: Time, night_ends: Time, filter: Name?) -> Slot? {
   proved require 0 <= night_ends - now <= 86_400
   claim if result is some(slot) {
-    wishes.has(slot.wish) and slot.is_usable(view, now, night_ends)
+    slot.is_usable(view, now, night_ends) and any wish in wishes { identical(wish, slot.wish) }
   }
 
   // The slot ends only when its goal disappears, or the night is over.
@@ -33,7 +35,18 @@ pub fn next_slot(view: View, wishes: [Wish], now: Time, night_ends: Time, filter
 
   var best: Slot? = none
   var scan = Scan(view, now, night_ends), scanned: Subject? = none, windows = List<Window>()
-  for wish in wishes {
+  for at, wish in wishes {
+    invariant identical(scan.view, view) and scan.from == now and scan.until == night_ends
+    invariant if best is some(slot) {
+      slot.is_usable(view, now, night_ends) and any i in 0..at { identical(wishes[i], slot.wish) }
+    }
+
+    invariant if best is some(slot) {
+      slot.window.until == night_ends
+        or not view.allows(slot.wish.subject, slot.window.until / 60 + 1)
+    }
+
+    invariant every done in wishes[..at] { done.can_wait_for(best?.window, view, now, night_ends) }
     invariant if scanned is some(subject) { view.has_windows(subject, now, night_ends, windows) }
 
     // A target's wishes come together, so they can share one scan of the sky. Those with the same
@@ -41,7 +54,11 @@ pub fn next_slot(view: View, wishes: [Wish], now: Time, night_ends: Time, filter
     if scanned != wish.subject {
       scanned = wish.subject
       windows = scan.windows(wish.subject)
+    } else {
+      proof equal_subjects(scanned else never, wish.subject, windows, view, now, night_ends)
     }
+
+    prove view.has_windows(wish.subject, now, night_ends, windows)
 
     window = first_with_room(windows, wish.goal.seconds) else continue
     slot = Slot { wish, window }

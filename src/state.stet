@@ -211,9 +211,10 @@ pub fn State.next(edit self, now: Time) -> Instruction {
 
   // What's chosen fits now, and nothing else that does disappears sooner.
   claim if succeeds and result is :expose(_, wish, _) | :focus(wish) and @night is some(night) {
-    @wants(wish) and wish.fits(@view(), now, night.ends) and every rival in @wishes() {
-      if rival.fits(@view(), now, night.ends) {
-        @view().lasts_as_long(rival.subject, wish.subject, now, night.ends)
+    view = (old self).view()
+    @wants(wish) and wish.fits(view, now, night.ends) and every rival in (old self).wishes() {
+      if rival.fits(view, now, night.ends) {
+        view.lasts_as_long(rival.subject, wish.subject, now, night.ends)
       }
     }
   }
@@ -283,11 +284,21 @@ pub fn State.next(edit self, now: Time) -> Instruction {
   if night.is_cloudy { return :paused }
 
   slot = planner.next_slot(@view(), @wishes(), now, night.ends, night.filter) else return :done
+  prove every wish in @wishes() { wish.can_wait_for(slot.window, @view(), now, night.ends) }
+  prove slot.wish.fits(@view(), slot.window.from, night.ends)
+  prove any wish in @wishes() { wish.fits(@view(), slot.window.from, night.ends) }
+  prove every rival in @wishes() {
+    if slot.window.from == now and rival.fits(@view(), now, night.ends) {
+      @view().lasts_as_long(rival.subject, slot.wish.subject, now, night.ends)
+    }
+  }
+
   if slot.window.from > now { return :wait(slot.window.from) }
 
   goal = slot.wish.goal
   if not night.is_focused_with(goal.filter) {
     @night_to_edit().change_filter(goal.filter)
+    prove @night is some(changed) and changed.filter == goal.filter
     return :focus(slot.wish)
   }
 

@@ -16,17 +16,29 @@ pub data Window { from: Time, until: Time }
 
 // ## What the claims mean
 
-pub spec fn View.shows(self, target: Coordinates, minute: Minute) -> Bool {
+pub fn View.shows(self, target: Coordinates, minute: Minute) -> Bool {
   @outline.is_cleared_by(sky.direction(@site, target, Moment.from_seconds(minute * 60)))
 }
 
-pub spec fn View.moon_bars(self, subject: Subject, minute: Minute) -> Bool {
+pub fn View.moon_bars(self, subject: Subject, minute: Minute) -> Bool {
+  // Under a step of 180 degrees, no target at all is shot while so bright a moon is up.
+  claim if subject.limit is some(limit) {
+    seen = moon.seen_from(@site, Moment.from_seconds(minute * 60))
+    every step in limit.steps {
+      if step.distance == 180_000_000
+          and seen.direction.altitude > 0
+          and seen.percent >= step.percent {
+        result
+      }
+    }
+  }
+
   limit = subject.limit else return false
   at = Moment.from_seconds(minute * 60)
   seen = moon.seen_from(@site, at)
   distance = sky.separation(sky.direction(@site, subject.coordinates, at), seen.direction)
   seen.direction.altitude > 0
-    and any step in limit.steps { step.percent <= seen.percent and distance <= step.distance }
+    and limit.steps.any(step => step.percent <= seen.percent and distance <= step.distance)
 }
 
 pub spec fn View.allows(self, subject: Subject, minute: Minute) -> Bool {
@@ -98,6 +110,25 @@ pub type Scan {
   sightings: List<Sighting> = [],
   moon_distances: List<Separation> = [],  // This stays empty until a limit needs it.
 }
+  claim 0 <= @until - @from <= 86_400
+  claim @moons.size == @until.ceil_div(60) - @from / 60 + 1
+  claim every i, seen in @moons {
+    moon.seen_from(@view.site, start_of(@from / 60 + i)) returns _
+      and seen == moon.seen_from(@view.site, start_of(@from / 60 + i))
+  }
+  claim if @target is some(target) {
+    @sightings.size == @moons.size and every i, sighting in @sightings {
+      @view.sighting(target, @from / 60 + i) returns _
+        and sighting == @view.sighting(target, @from / 60 + i)
+    }
+  }
+
+  claim @moon_distances.is_empty()
+    or (@moon_distances.size == @moons.size == @sightings.size
+      and every i, distance in @moon_distances {
+        sky.separation(@sightings[i].direction, @moons[i].direction) returns _
+          and distance == sky.separation(@sightings[i].direction, @moons[i].direction)
+      })
 
 // A target at one minute.
 data Sighting { direction: Direction, is_shown: Bool }
@@ -105,6 +136,7 @@ data Sighting { direction: Direction, is_shown: Bool }
 pub fn Scan.new(take view: View, from: Time, until: Time) -> Scan {
   // It looks at every minute while all the other requests wait, so it's never given over a day.
   proved require 0 <= until - from <= 86_400
+  claim identical(result.view, view) and result.from == from and result.until == until
 
   count = until.ceil_div(60) - from / 60 + 1
   moons = List.filled_by(count, i => moon.seen_from(view.site, start_of(from / 60 + i)))
@@ -114,10 +146,21 @@ pub fn Scan.new(take view: View, from: Time, until: Time) -> Scan {
 // Returns the subject's windows, in order.
 pub fn Scan.windows(edit self, subject: Subject) -> List<Window> {
   claim @view.has_windows(subject, @from, @until, result)
+  claim identical(@view, old @view) and @from == old @from and @until == old @until
 
   @follow(subject)
   var windows = List<Window>(), minute = @from / 60
   while minute * 60 < @until {
+    invariant minute >= @from / 60
+    invariant every window in windows {
+      @from <= window.from < window.until <= @until
+        and @view.allows_throughout(subject, window.from, window.until)
+    }
+
+    invariant every window in windows {
+      window.until == @until or not @view.allows(subject, window.until / 60 + 1)
+    }
+
     invariant every start: Time {
       every end: Time {
         if @from <= start < end <= @until
@@ -143,6 +186,7 @@ pub fn Scan.windows(edit self, subject: Subject) -> List<Window> {
 
 // It looks no further than the first minute at or after `until`.
 fn Scan.last_minute_allowed(self, subject: Subject, first: Minute) -> Minute {
+  proved require @follows(subject) and @from / 60 <= first and first * 60 < @until
   claim result >= first
   claim every minute: Minute {
     if first < minute <= result { @view.allows(subject, minute) }
@@ -156,12 +200,23 @@ fn Scan.last_minute_allowed(self, subject: Subject, first: Minute) -> Minute {
 }
 
 fn Scan.allows(self, subject: Subject, minute: Minute) -> Bool {
+  proved require @follows(subject) and @from - 60 < minute * 60 < @until + 60
+  claim @view.shows(subject.coordinates, minute) returns _
+    and @view.moon_bars(subject, minute) returns _
+  claim result == @view.allows(subject, minute)
+
   i = minute - @from / 60
   @sightings[i].is_shown
     and not (subject.limit is some(limit) and limit.bars(@moons[i], @moon_distances[i]))
 }
 
+spec fn Scan.follows(self, subject: Subject) -> Bool {
+  @target == subject.coordinates and (subject.limit is none or not @moon_distances.is_empty())
+}
+
 fn Scan.follow(edit self, subject: Subject) {
+  claim @follows(subject)
+
   target = subject.coordinates
   if @target != target {
     @target = target
