@@ -3,7 +3,7 @@ part proofs/planner
 
 import ./goals { GoalKey, Seconds }
 import ./names { Name }
-import ./times { Minute, Time }
+import ./times { Time }
 import ./view { Scan, Subject, View, Window }
 
 // The least time that a script is given to point the telescope and open the shutter.
@@ -36,14 +36,8 @@ pub fn next_slot(view: View, wishes: [Wish], now: Time, night_ends: Time, filter
   var best: Slot? = none
   var scan = Scan(view, now, night_ends), scanned: Subject? = none, windows = List<Window>()
   for at, wish in wishes {
-    invariant identical(scan.view, view) and scan.from == now and scan.until == night_ends
     invariant if best is some(slot) {
       slot.is_usable(view, now, night_ends) and any i in 0..at { identical(wishes[i], slot.wish) }
-    }
-
-    invariant if best is some(slot) {
-      slot.window.until == night_ends
-        or not view.allows(slot.wish.subject, slot.window.until / 60 + 1)
     }
 
     invariant every done in wishes[..at] { done.can_wait_for(best?.window, view, now, night_ends) }

@@ -15,6 +15,8 @@ pub data Subject { coordinates: Coordinates, limit: MoonLimit? = none }
 pub data Window { from: Time, until: Time }
 
 // ## What the claims mean
+// The server doesn't run these. `shows` and `moon_bars` are ordinary functions all the same, since
+// as spec functions they'd send each proof into the astronomy.
 
 pub fn View.shows(self, target: Coordinates, minute: Minute) -> Bool {
   @outline.is_cleared_by(sky.direction(@site, target, Moment.from_seconds(minute * 60)))
@@ -151,7 +153,6 @@ pub fn Scan.windows(edit self, subject: Subject) -> List<Window> {
   @follow(subject)
   var windows = List<Window>(), minute = @from / 60
   while minute * 60 < @until {
-    invariant minute >= @from / 60
     invariant every window in windows {
       @from <= window.from < window.until <= @until
         and @view.allows_throughout(subject, window.from, window.until)

@@ -11,8 +11,4 @@ proof fn equal_subjects(
 ) {
   require a == b and view.has_windows(a, now, night_ends, windows)
   claim view.has_windows(b, now, night_ends, windows)
-  prove every minute: Minute { view.allows(a, minute) == view.allows(b, minute) } by {
-    unfold view.allows(a, minute)
-    unfold view.allows(b, minute)
-  }
 }
