@@ -32,6 +32,7 @@ None.
 - A moon limit belongs to a filter, for all targets, whether or not the filter has goals. It outlasts `DROP`.
 - Each length of exposure is a goal of its own, in whole seconds up to a day.
 - Correcting a target's coordinates keeps its totals. Changes to the site, the outline, targets, goals and moon limits apply from the next `NEXT`.
+- A `MOONLIMIT` with several faults is refused for the first of these: no steps, its name, an eleventh step, a malformed step, the order of the percents, and no room for its filter.
 - An angle is rounded to a millionth of a degree before its range is checked, so a right ascension of 359.9999996 is refused, as 360 is.
 - A name is one word of up to 64 bytes, and `Ha` isn't `ha`.
 - A connection may be silent for 25 hours, unless the server needs its place for another.

@@ -1,5 +1,5 @@
 # Backyard Imaging Night
-A TCP server that tells an astrophotographer's capture script what to shoot next. Give it your horizon outline, your targets and the exposures that you want through each filter. It offers only frames that will clear the rooftops, takes first the target that's about to disappear, and carries unfinished totals into the next night.
+A TCP server that tells an astrophotographer's capture script what to shoot next. Give it your horizon outline, your targets, the exposures that you want through each filter, and how much moon each filter can stand. It offers only frames that will clear the rooftops and the moon, takes first the goal that's about to disappear, and carries unfinished totals into the next night.
 
     stet build
     tmp/main --port 7624 --data data
@@ -17,6 +17,7 @@ Paste this into bash, in another terminal. From this backyard in London, M81 nev
     say 'HORIZON 0,15 90,25 170,20 170,55 185,55 185,20 270,30'  # a chimney from 170 to 185
     say 'TARGET M81 09:55:33.2 +69:03:55'
     say 'GOAL M81 Ha 300 24'
+    say 'MOONLIMIT Ha 50,30'  # keep over 30 degrees from a moon that's at least half lit
     say "OPEN $dawn"
     say 'NEXT'        # FOCUS M81 148.888333 69.065278 Ha
     say 'FOCUSED Ha'
@@ -55,7 +56,7 @@ A request is one line of words. Unless it says otherwise below, the reply is `OK
 |-|-|
 | `EXPOSE frame target ra dec filter seconds start-by` | Take one frame, and report it. If the shutter can't open by `start-by`, which is at least 30 seconds from the start of the second in which the server took up the request, report it as spoiled without taking it. |
 | `FOCUS target ra dec filter` | Put that filter in, focus, and send `FOCUSED`. |
-| `WAIT time` | Ask again then, when a target comes into view. |
+| `WAIT time` | Ask again then, when a target comes into view or the moon stops barring it. |
 | `PAUSED` | Send `CLEAR` once the clouds have gone. |
 | `REPORT frame` | Report that frame first. If it never saw the offer, the frame is spoiled. |
 | `DONE` | Stop. No frame that's still wanted fits in what's left of the night. |
@@ -65,11 +66,25 @@ A request is one line of words. Unless it says otherwise below, the reply is `OK
 - **The checked minutes** are the clock's whole minutes, from the one at or before the offer to the one at or after the exposure's latest end. Between two of them a target can climb a quarter of a degree, and its azimuth can change by more, the higher it is. So draw a thin mast a little too tall, and at least a degree wide, which is enough up to an altitude of 75.
 - **A refusal** is `ERR`, a word from src/refusal.stet and an explanation, and changes nothing. The server closes the connection after `ERR unknown` (not a command), `ERR long` (a line over 256 KB), `ERR busy` (no room for the connection) and `ERR down` (the change may or may not have been saved).
 - **If the clock is set back** to over 24 hours before the night's end, `NEXT` gives `ERR clock` in place of new work. Ask again once the clock is right. If it was wrong when the night was opened, send `CLOSE` and `OPEN`.
-- **There's room** for 1,000 targets, 10,000 goals and 4,000 points in the outline. With all of those, `NEXT` takes about half a second.
+- **There's room** for 1,000 targets, 10,000 goals, 4,000 points in the outline, and moon limits of ten steps for 100 filters. With all of those, `NEXT` takes about a second.
+
+## Moon limits
+While the moon's altitude is above 0, even behind your roof, each step applies if the moon is at least that percent lit. It bars a target that's that many degrees from the moon, or fewer, so 180 bars the whole sky. A frame is offered only if its goal is barred at none of its checked minutes, so the script may have to wait for moonset.
+
+A goal that the moon is about to bar is as urgent as one that's about to go behind a roof. In a tie, the filter whose limit has the largest degrees goes first, which saves narrowband for moonlit hours.
+
+These are starting points, to adjust for your sky and your filters:
+
+| Filter | Send | Which means |
+|-|-|-|
+| Broadband (L, R, G, B or a color camera) | `MOONLIMIT L 10,60 40,180` | Keep over 60 degrees from a crescent, and take nothing under a moon that's 40 percent lit. |
+| OIII, which moonlight hurts most of the narrow bands | `MOONLIMIT OIII 20,45 50,90 80,180` | Keep well away, and take nothing near full moon. |
+| Ha and SII | `MOONLIMIT Ha 20,15 50,30 90,45` | Shoot under any moon, but not beside it. |
 
 ## What's proved
 **Exposures**
 - An exposure is offered only if its target's computed direction is above the saved outline at every checked minute, whenever it starts up to `start-by`. The saved outline hides just what straight lines through your points do.
+- An exposure is offered only if its filter's saved moon limit bars it at no checked minute, whenever it starts up to `start-by`. That goes by the moon's computed place and percent. While a step of 180 degrees applies, it bars every target.
 - `start-by` is at least 30 seconds after the clock's reading, in whole seconds, when the request gets its turn.
 - An exposure is offered only through the filter that's in focus, never during a pause, never for a finished goal, and it's over by the end of the night.
 - `EXPOSE`, `FOCUS` and `WAIT` are only given in the 24 hours before the night's end, and the search for work never covers more than that.
@@ -79,21 +94,21 @@ A request is one line of words. Unless it says otherwise below, the reply is `OK
 - `REFOCUS`, `OPEN` and asking for a filter each take the focus away. Only `FOCUSED`, for the filter that was last asked for, brings it back.
 
 **What's shot next**
-- Of the unfinished goals that have room for a frame now, none disappears sooner than the one that `EXPOSE` or `FOCUS` names.
+- Of the unfinished goals that have room for a frame now, none disappears sooner than the one that `EXPOSE` or `FOCUS` names. A goal disappears when its target is hidden or the moon bars it.
 - The script isn't told to wait past a time when a frame would fit, or to stop while one still would. A frame does fit at the time that `WAIT` gives.
 - It's told to report exactly when a frame is unreported. Otherwise, until the night ends, clouds get no instruction but `PAUSED`.
 - It's told to pause only during clouds, and to focus only when that filter isn't in focus.
 - Each `EXPOSE` has a new number. No other reply to `NEXT` issues a frame, and only `FOCUS` changes the filter or the focus.
 
 **Your plan and your totals**
-- `SITE`, `HORIZON`, `TARGET`, `GOAL` and `DROP` each make just the change that was asked for. No other command changes your plan, and only `OPEN` and `CLOSE` change when the night ends.
+- `SITE`, `HORIZON`, `TARGET`, `GOAL`, `DROP` and `MOONLIMIT` each make just the change that was asked for, so setting a limit never changes a total, the focus or a pause. No other command changes your plan, and only `OPEN` and `CLOSE` change when the night ends.
 - A frame's first report adds one to its goal's total of kept or of spoiled frames. Nothing else changes a total, and it goes away only with its target.
 - A command is refused exactly when `is_accepted` in src/promised.stet says so, and a refusal changes nothing.
 - No change leaves a goal without its target, an unreported frame without its goal, or a night without a site and an outline.
 
 **Where the proofs stop**
 - They begin with a request that's been parsed and has got its turn at the store, and end with an instruction that has yet to be worded and sent.
-- They take `View.shows` as given. That's the line that computes a target's direction at a minute and compares it with the outline, and it's only tested.
+- They take the astronomy as given: a target's direction, the moon's direction and percent, and the angle between the two. `View.shows` and `View.moon_bars` say what "in view" and "barred" mean in terms of those, and the search is proved to agree with them.
 - They trust the machine's clock, and say nothing about the sky between two checked minutes.
 - They take the store's word for what it saves, and for making one change at a time.
 - They're about requests that finish. They don't rule out a panic, which would end that connection and save nothing.
@@ -102,7 +117,8 @@ The store also checks on every change, as the server runs, that only a kept fram
 
 ## What's only tested
 - **The astronomy.** It's compared with published examples, and agrees with a second method to a second of arc, at random places and times from 1970 to 2106. Both allow for precession, but not nutation, aberration or refraction.
-- **Parsing and wording.** Generated requests are read back, with angles of either sign. Random nights, in both hemispheres and with corrections along the way, are compared with a slow model, word for word.
+- **The moon.** It's compared with published examples and three eclipses. At random places and times from 1970 to 2106, it agrees with a second method to a tenth of a degree, and its percent to a tenth of a point before rounding. That `MOON` gives the figures that limits go by is only tested too.
+- **Parsing and wording.** Generated requests are read back, with angles of either sign. Random nights, in both hemispheres, under every phase of the moon and with corrections along the way, are compared with a slow model, word for word.
 - **How ties are broken,** and that `start-by` is as late as it can be. Those random nights check these too.
-- **Failures.** Confirmed totals and offers survive crashes, power failures and a bad disk. Pauses and corrections survive a power failure. Scripts can't race each other, half a line isn't run, and a reply doesn't wait for later requests.
-- **The built server.** test/run.py tries the largest plan, a full server, and that only its user can read the data.
+- **Failures.** Confirmed totals and offers survive crashes, power failures and a bad disk. Pauses, corrections and moon limits survive a power failure. Scripts can't race each other, half a line isn't run, and a reply doesn't wait for later requests.
+- **The built server.** test/run.py tries the largest plan with and without moon limits, data from before there were limits, a full server, and that only its user can read the data.
