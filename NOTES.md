@@ -1,7 +1,8 @@
 # Notes
 
 ## Open questions
-None.
+- Is `REPORT` the right answer to `AGAIN` when the offer no longer holds? The ticket repeats any offer that has 30 seconds left, but that would break rules 1, 3, 4, 7 and 8 after a pause, a `CLOSE` or some corrections. Those rules win, so such a frame can still go down as spoiled without being taken. Keeping it out of the totals would need a third kind of report.
+- Should `AGAIN` give up a frame when a more urgent goal has turned up since it was offered? For now it doesn't. Rule 5 is read as being about choosing a frame, since no other goal can be shot while one is out, and giving it up would spoil it.
 
 ## Rules that must always hold
 1. I'm never told to shoot my roof. An exposure is offered only if its target clears my horizon outline at every checked minute.
@@ -13,6 +14,8 @@ None.
 7. The server goes by the site, outline, targets, goals and moon limits that I last sent, and correcting them never ends a pause.
 8. I'm never offered an exposure that my moon limit bars at any checked minute, whenever it starts up to `start-by`.
 9. Setting a moon limit never changes a total, the focus or a pause.
+10. `AGAIN` never issues a new frame, and never changes a total, the focus or a pause.
+11. However often its offer is repeated, a frame counts once.
 
 ## Other rules
 - There's one telescope and one night, which every connection shares. A night, its focus and its clouds outlast a dropped connection and a restart. A script that has moved the filter wheel by itself should send `REFOCUS`.
@@ -20,6 +23,9 @@ None.
 - The script opens the night and says when it ends. The server doesn't work out when it's dark.
 - The server believes any reading of the clock that's within 24 hours of the night's end, or later, even one from before the night was opened.
 - One frame is out at a time. The script has to report it before it gets another.
+- `AGAIN` repeats the unreported frame's `EXPOSE` line word for word, to any connection and after a restart, while 30 seconds are left to `start-by`. After that it gives `REPORT`, as it does for a frame that was offered before there was an `AGAIN`. With no unreported frame it gives `ERR no_frame`, whether or not a night is open.
+- A repeated offer is an exposure like any other, so `AGAIN` also gives `REPORT` during a pause, out of focus, once the frame's night is closed, while the clock is over 24 hours before the night's end, for a finished goal, for a target whose coordinates have changed, and if the frame would now be hidden or barred at a checked minute from now to its latest end.
+- A `REPORT` from `AGAIN` doesn't withdraw the offer. If the pause ends or the correction is undone in time, `AGAIN` repeats it.
 - An unreported frame outlasts its night, and its target can't be dropped until it's reported.
 - A report is taken at the script's word, even if it comes too soon for the exposure to have finished. It can't be changed, so to replace a frame that you reject later, raise the goal's count.
 - The telescope doesn't idle for a target that's about to appear, if anything else can be shot.
@@ -31,7 +37,7 @@ None.
 - The moon's direction is from the site, but its percent is the almanac's, from the Earth's center. `MOON` also answers for times from 1970 to 9999, with no promise of accuracy outside 2000 to 2100.
 - A moon limit belongs to a filter, for all targets, whether or not the filter has goals. It outlasts `DROP`.
 - Each length of exposure is a goal of its own, in whole seconds up to a day.
-- Correcting a target's coordinates keeps its totals. Changes to the site, the outline, targets, goals and moon limits apply from the next `NEXT`.
+- Correcting a target's coordinates keeps its totals. Changes to the site, the outline, targets, goals and moon limits apply from the next `NEXT` or `AGAIN`.
 - A `MOONLIMIT` with several faults is refused for the first of these: no steps, its name, an eleventh step, a malformed step, the order of the percents, and no room for its filter.
 - An angle is rounded to a millionth of a degree before its range is checked, so a right ascension of 359.9999996 is refused, as 360 is.
 - A name is one word of up to 64 bytes, and `Ha` isn't `ha`.
