@@ -74,8 +74,9 @@ pub spec fn moon_limit(before: State, command: Command, name: Name) -> MoonLimit
 pub spec fn total(before: State, command: Command, key: GoalKey, verdict: Verdict) -> Int {
   goal = before.goals.row(key) else return 0
   so_far = if verdict is :kept { goal.kept } else { goal.spoiled }
+  offer = before.last_frame?.offer
   match command {
-    :report(id, sent) if sent == verdict and before.last_frame == Frame { id, goal: key } =>
+    :report(id, sent) if sent == verdict and before.last_frame == Frame { id, goal: key, offer } =>
       so_far + 1
     else => so_far
   }

@@ -1,7 +1,7 @@
 // The saved data, and the changes that can be made to it.
 import server/saved_state
 import server/store
-import ./goals { Frame, FrameId, Goal, GoalKey, Verdict }
+import ./goals { Frame, FrameId, Goal, GoalKey, Offer, Verdict }
 import ./horizon { Outline }
 import ./moon_limit { MoonLimit }
 import ./names { Name }
@@ -94,7 +94,7 @@ pub fn frames_are_in_order(before: State, after: State) -> Bool {
   if after.last_frame == before.last_frame { return true }
   frame = after.last_frame else return false
   if before.last_frame is some(last) and last.verdict is none {
-    return frame.id == last.id and frame.goal == last.goal
+    return frame.id == last.id and frame.goal == last.goal and frame.offer == last.offer
   }
 
   frame.id > (before.last_frame?.id else 0)
@@ -203,10 +203,11 @@ pub fn State.next(edit self, now: Time) -> Instruction {
   }
 
   // It's for a goal that needs it, and it's the frame that a report will count.
-  claim if succeeds and result is :expose(id, wish, _) {
+  claim if succeeds and result is :expose(id, wish, start_by) {
+    offer = Offer { coordinates: wish.subject.coordinates, start_by }
     @goals.row(wish.goal) is some(goal)
       and goal.kept < goal.wanted
-      and @last_frame == Frame { id, goal: wish.goal }
+      and @last_frame == Frame { id, goal: wish.goal, offer }
   }
 
   // What's chosen fits now, and nothing else that does disappears sooner.
@@ -303,8 +304,10 @@ pub fn State.next(edit self, now: Time) -> Instruction {
   }
 
   id = (@last_frame?.id else 0) + 1
-  @last_frame = Frame { id, goal }
-  :expose(id, slot.wish, slot.window.until - goal.seconds)
+  start_by = slot.window.until - goal.seconds
+  offer = Offer { coordinates: slot.wish.subject.coordinates, start_by }
+  @last_frame = Frame { id, goal, offer }
+  :expose(id, slot.wish, start_by)
 }
 
 pub fn State.report(edit self, id: FrameId, verdict: Verdict) {

@@ -59,3 +59,11 @@ test "a frame isn't issued out of turn or out of focus" {
   before.lose_focus()
   expect not is_allowed(before, state => { state.last_frame = second })
 }
+
+test "a frame's offer is saved with it, and can't be changed while it's out" {
+  frame = exposing().last_frame else panic("a frame is out")
+  expect frame.offer == Offer { coordinates: m42, start_by: at("07T21:59:00") }
+
+  later = Offer { coordinates: m42, start_by: at("07T22:30:00") }
+  expect not is_allowed(exposing(), state => { state.last_frame = Frame { ..frame, offer: later } })
+}
