@@ -16,12 +16,15 @@ pub fn run(edit state: State, command: Command, now: Time) -> Text {
   claim if fails { identical(state, old state) }
   claim if (old state).is_whole() { state.is_whole() }
 
-  // NEXT asks once, at the time that was given, and passes on the answer. No other command offers
-  // work.
+  // NEXT asks once, at the time that was given, and passes on the answer. So does AGAIN. No other
+  // command offers work.
   claim before State.next(_, at) { command is :next and at == now and not State.next called }
+  claim before State.again(asked, at) { identical(asked, old state) and at == now }
   claim if succeeds {
     if command is :next {
       any State.next(_, _) returned instruction { result == format_instruction(instruction) }
+    } else if command is :again {
+      any State.again(_, _) returned instruction { result == format_instruction(instruction) }
     } else {
       result == "OK"
     }
@@ -105,6 +108,7 @@ pub fn run(edit state: State, command: Command, now: Time) -> Text {
     :confirm_focus(filter) => state.confirm_focus(filter)
     :report(id, verdict) => state.report(id, verdict)
     :next => return format_instruction(state.next(now))
+    :again => return format_instruction(state.again(now))
   }
 
   "OK"

@@ -63,6 +63,17 @@ pub fn next_slot(view: View, wishes: [Wish], now: Time, night_ends: Time, filter
   best
 }
 
+// Whether a frame can begin at any time up to `start_by`, which leaves the script its time to
+// start.
+pub fn can_start_by(view: View, wish: Wish, now: Time, start_by: Time, night_ends: Time) -> Bool {
+  proved require night_ends - now <= 86_400
+
+  end = start_by + wish.goal.seconds
+  if start_by - now < seconds_to_start or end > night_ends { return false }
+  var scan = Scan(view, now, end)
+  scan.windows(wish.subject).any(window => window.from == now and window.until == end)
+}
+
 fn first_with_room(windows: [Window], seconds: Seconds) -> Window? {
   claim if result is some(window) { windows.has(window) and has_room(window, seconds) }
   claim is_soonest(result, windows, seconds)

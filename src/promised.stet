@@ -24,6 +24,7 @@ pub spec fn is_accepted(before: State, command: Command, now: Time) -> Bool {
     :close_night | :set_cloudy(_) | :lose_focus => before.night is not none
     :confirm_focus(named) => before.night?.filter == named
     :next => unreported is not none or (before.night is some(night) and night.ends <= now + 86_400)
+    :again => unreported is not none
     :report(id, verdict) => before.last_frame is some(frame)
       and frame.id == id
       and (frame.verdict else verdict) == verdict

@@ -29,6 +29,7 @@ pub type Command =
   | lose_focus
   | confirm_focus(filter: Name)
   | next
+  | again
   | report(id: FrameId, verdict: Verdict)
 
 pub fn parse(line: [u8]) -> Request {
@@ -49,6 +50,7 @@ pub fn parse(line: [u8]) -> Request {
     "REFOCUS" => without_arguments(arguments, :command(:lose_focus))
     "FOCUSED" => :command(:confirm_focus(parse_name(only_argument(arguments))))
     "NEXT" => without_arguments(arguments, :command(:next))
+    "AGAIN" => without_arguments(arguments, :command(:again))
     "KEPT" => :command(:report(parse_frame_id(only_argument(arguments)), :kept))
     "SPOILED" => :command(:report(parse_frame_id(only_argument(arguments)), :spoiled))
     "TARGETS" => without_arguments(arguments, :query(:targets))

@@ -94,7 +94,8 @@ test "a word too many or too few is refused" {
 
 // Otherwise "CLEAR soon" would end a pause.
 test "a command that takes no words refuses any" {
-  verb = each("CLOSE", "CLOUDS", "CLEAR", "REFOCUS", "NEXT", "TARGETS", "GOALS", "MOONLIMITS")
+  verb =
+    each("CLOSE", "CLOUDS", "CLEAR", "REFOCUS", "NEXT", "AGAIN", "TARGETS", "GOALS", "MOONLIMITS")
   expect parse("{verb} soon") fails Refusal.arguments
 }
 

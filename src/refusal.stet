@@ -17,13 +17,18 @@ pub table Refusal | explanation: Str {
   clock           | "the clock has been set back since the night was opened"
   wrong_filter    | "that isn't the filter that was asked for"
   no_frame        | "no exposure has that number"
+  none_unreported | "no frame is waiting to be reported"
   reported        | "that frame has already been reported"
   unreported      | "one of that target's frames hasn't been reported"
   full            | "there's no room for more"
 }
 
 pub fn Refusal.word(self) -> Str {
-  if self is :unsorted_steps { "unsorted" } else { @name }
+  match self {
+    :unsorted_steps => "unsorted"
+    :none_unreported => "no_frame"
+    else => @name
+  }
 }
 
 pub fn Refusal.reply(self) -> Text { "ERR {@word()} {@explanation}" }

@@ -276,7 +276,7 @@ pub fn State.next(edit self, now: Time) -> Instruction {
   claim @night?.is_cloudy == (old @night)?.is_cloudy and @night?.ends == (old @night)?.ends
   claim identical(self, State { ..old self, night: @night, last_frame: @last_frame })
 
-  // An offer is never repeated, since its target may have gone behind a roof since then.
+  // Only AGAIN repeats an offer, since the script may have taken the frame already.
   if @unreported_frame() is some(frame) { return :report(frame.id) }
 
   night = @night else fail Refusal.no_night
@@ -308,6 +308,22 @@ pub fn State.next(edit self, now: Time) -> Instruction {
   offer = Offer { coordinates: slot.wish.subject.coordinates, start_by }
   @last_frame = Frame { id, goal, offer }
   :expose(id, slot.wish, start_by)
+}
+
+// Repeats the unreported frame's offer, unless something since then has made it a bad one.
+pub fn State.again(self, now: Time) -> Instruction {
+  frame = @unreported_frame() else fail Refusal.none_unreported
+  report = Instruction.report(frame.id)
+  offer = frame.offer else return report
+  night = @night else return report
+  if night.is_too_far_off(now) or night.is_cloudy { return report }
+  if not night.is_focused_with(frame.goal.filter) { return report }
+
+  goal = @goals.get(frame.goal) else panic("a goal isn't dropped while its frame is unreported")
+  wish = @wish_for(frame.goal)
+  if goal.is_finished() or wish.subject.coordinates != offer.coordinates { return report }
+  if not planner.can_start_by(@view(), wish, now, offer.start_by, night.ends) { return report }
+  :expose(frame.id, wish, offer.start_by)
 }
 
 pub fn State.report(edit self, id: FrameId, verdict: Verdict) {
@@ -356,13 +372,15 @@ fn State.wishes(self) -> List<Wish> {
 
   var wishes = List<Wish>()
   for (key, goal) in @goals.all().to_list() {
-    if goal.is_finished() { continue }
-    coordinates = @targets.get(key.target) else panic("a goal is dropped with its target")
-    subject = Subject { coordinates, limit: @moon_limits.get(key.filter) }
-    wishes.push(Wish { goal: key, subject })
+    if not goal.is_finished() { wishes.push(@wish_for(key)) }
   }
 
   wishes
+}
+
+fn State.wish_for(self, key: GoalKey) -> Wish {
+  coordinates = @targets.get(key.target) else panic("a goal is dropped with its target")
+  Wish { goal: key, subject: Subject { coordinates, limit: @moon_limits.get(key.filter) } }
 }
 
 spec fn State.wants(self, wish: Wish) -> Bool {

@@ -67,3 +67,12 @@ test "a frame's offer is saved with it, and can't be changed while it's out" {
   later = Offer { coordinates: m42, start_by: at("07T22:30:00") }
   expect not is_allowed(exposing(), state => { state.last_frame = Frame { ..frame, offer: later } })
 }
+
+test "a frame that was saved without its offer can only be reported" {
+  var state = exposing()
+  expect state.again(at("07T21:00:00")) is :expose(1, _, _)
+  state.last_frame = Frame { id: 1, goal: luminance }
+  expect state.again(at("07T21:00:00")) is :report(1)
+  state.report(1, :kept)
+  expect state.goals.get(luminance)?.kept == 1
+}
