@@ -40,6 +40,7 @@ type Model {
   is_focused: Bool = false,
   is_cloudy: Bool = false,
   frames: Int = 0,
+  loses_offers: Bool = false,
 }
 
 fn Model.send(edit self, line: Str) -> Text {
@@ -203,10 +204,49 @@ fn Model.ask_for_work(edit self) {
   }
 
   @frames += 1
-  start_by = times.format(@lasts_until(goal, @now) - goal.seconds)
-  expect reply == "EXPOSE {@frames} {target} {goal.filter} {goal.seconds} {start_by}"
+  start_by = @lasts_until(goal, @now) - goal.seconds
+  expect reply == "EXPOSE {@frames} {target} {goal.filter} {goal.seconds} {times.format(start_by)}"
+  if @loses_offers { @ask_again(index, reply, start_by) }
   @now += goal.seconds + Sim.below(30)
   @report(index)
+}
+
+// The script asks a few times for the offer that it lost, and something happens before each.
+fn Model.ask_again(edit self, index: Int, offer: Str, start_by: Int) {
+  star = @goals[index].star
+  offered_at = @stars[star]
+  for _ in 0..3 {
+    match Sim.below(10) {
+      0 => @now = start_by - 30 + Sim.below(2)
+      1 => @now += Sim.below(1_200) - 600
+      2 => @draw_outline()
+      3 => @set_site()
+      4 => @set_star(Sim.below(3))
+      5 => @set_goal(index)
+      6 => @set_limit(["Ha", "L"][Sim.below(2)])
+      7 => @set_cloudy(not @is_cloudy)
+      8 => {
+        @is_focused = not @is_focused
+        @tell(if @is_focused { "FOCUSED {@filter}" } else { "REFOCUS" })
+      }
+      else => {}
+    }
+
+    goal = copy @goals[index]
+    still_holds = start_by - @now >= 30
+      and @is_focused
+      and not @is_cloudy
+      and goal.kept < goal.wanted
+      and @stars[star] == offered_at
+      and start_by + goal.seconds <= @lasts_until(goal, @now)
+    expect @send("AGAIN") == if still_holds { offer } else { "REPORT {@frames}" }
+    @expect_totals()
+  }
+}
+
+fn Model.set_cloudy(edit self, is_cloudy: Bool) {
+  @is_cloudy = is_cloudy
+  @tell(if is_cloudy { "CLOUDS" } else { "CLEAR" })
 }
 
 fn Model.report(edit self, index: Int) {
@@ -234,10 +274,7 @@ fn Model.take_step(edit self) {
       @is_focused = false
       @tell("REFOCUS")
     }
-    4 | 5 | 6 => {
-      @is_cloudy = Sim.below(3) == 0
-      @tell(if @is_cloudy { "CLOUDS" } else { "CLEAR" })
-    }
+    4 | 5 | 6 => @set_cloudy(Sim.below(3) == 0)
     7 => @set_site()
     8 => @set_star(Sim.below(3))
     9 => {
@@ -259,16 +296,20 @@ fn Model.expect_totals(edit self) {
   expect @send("GOALS") == "OK 6\n{totals.join("\n")}"
 }
 
+fn random_backyard() -> Model {
+  latitude = Sim.below(121) - 60
+  longitude = Sim.below(351) - 175
+  evening = at("07T20:00:00") - longitude * 240 + Sim.below(30) * sidereal_day
+  var model = Model { now: evening + Sim.below(7_200), home: (latitude, longitude) }
+  model.set_site()
+  model.draw_outline()
+  for star in 0..3 { model.add_star(star) }
+  model
+}
+
 test "two nights go as the model says, in either hemisphere, at any longitude and under any moon" {
   simulate(() => {
-    latitude = Sim.below(121) - 60
-    longitude = Sim.below(351) - 175
-    evening = at("07T20:00:00") - longitude * 240 + Sim.below(30) * sidereal_day
-    var model = Model { now: evening + Sim.below(7_200), home: (latitude, longitude) }
-    model.set_site()
-    model.draw_outline()
-    for star in 0..3 { model.add_star(star) }
-
+    var model = random_backyard()
     for _ in 0..2 {
       dusk = model.now
       model.open_night()
@@ -281,6 +322,16 @@ test "two nights go as the model says, in either hemisphere, at any longitude an
       model.now = dusk + 86_400
     }
 
+    model.expect_totals()
+  })
+}
+
+test "a night goes as the model says when the script loses every offer" {
+  simulate(() => {
+    var model = random_backyard()
+    model.loses_offers = true
+    model.open_night()
+    for _ in 0..16 { model.take_step() }
     model.expect_totals()
   })
 }
