@@ -1,6 +1,6 @@
 #!/usr/bin/env python3
 """Runs the built server on real sockets: the largest plan that it allows, a kill, a shutdown,
-its data folder, an older build's data, and more connections than it has room for."""
+its data folder, older builds' data, and more connections than it has room for."""
 import os
 import resource
 import socket
@@ -78,11 +78,11 @@ def set_most_limits(client):
         client.expect(f"MOONLIMIT {band:064} " + " ".join(steps))
 
 
-def timed_next(client):
+def timed(client, line):
     began = time.monotonic()
-    offer = client.ask("NEXT")
+    offer = client.ask(line)
     seconds = time.monotonic() - began
-    print(f"NEXT took {seconds:.2f} s")
+    print(f"{line} took {seconds:.2f} s")
     return offer, seconds
 
 
@@ -94,13 +94,13 @@ with running_server():
     script.expect("NEXT", f"FOCUS {first} 0 80 {first}")
     script.expect(f"FOCUSED {first}")
 
-    offer, seconds = timed_next(script)
+    offer, seconds = timed(script, "NEXT")
     assert offer.startswith(f"EXPOSE 1 {first} 0 80 {first} 300 "), offer
     assert seconds < 10, "that's too much of the 30 s that a script has to start"
     script.expect("KEPT 1")
 
     set_most_limits(script)
-    offer, seconds = timed_next(script)
+    offer, seconds = timed(script, "NEXT")
     assert offer.startswith(f"EXPOSE 2 {first} 0 80 {first} 300 "), offer
     assert seconds <= 2, "NEXT is promised in two seconds, with the most limits"
 
@@ -111,6 +111,9 @@ with running_server() as server:
         assert len(goals) == 10_000 and goals[0] == f"{first} {first} 300 2 1 0", goals[0]
 
     assert len(owners[0].listing("TARGETS")) == 1000
+    repeated, seconds = timed(owners[0], "AGAIN")
+    assert repeated == offer, repeated
+    assert seconds < 10, "that's too much of the 30 s that a script has to start"
     owners[0].expect("SPOILED 2")
     owners[0].expect(f"DROP {first}")
     assert len(owners[1].listing("GOALS")) == 9990
@@ -142,6 +145,16 @@ with running_server("--data", "attic"):
     owner = Client()
     assert owner.listing("GOALS") == ["M81 L 300 9 1 0"]
     assert owner.listing("MOONLIMITS") == ["L 30,180"]
+
+# The last build that had no AGAIN saved this, and was killed with frame 1 unreported.
+with zipfile.ZipFile(Path(__file__).with_name("before-again.zip")) as archive:
+    archive.extractall("cellar")
+
+with running_server("--data", "cellar"):
+    script = Client()
+    script.expect("AGAIN", "REPORT 1")
+    script.expect("KEPT 1")
+    assert script.listing("GOALS") == ["M81 L 300 9 1 0"]
 
 
 def allow_few_files():
