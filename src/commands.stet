@@ -30,6 +30,9 @@ pub fn run(edit state: State, command: Command, now: Time) -> Text {
     }
   }
 
+  // AGAIN changes nothing, however often it's sent.
+  claim if command is :again { identical(state, old state) }
+
   // The owner's plan is what she last sent.
   claim if succeeds {
     state.site == promised.site(old state, command)

@@ -20,6 +20,7 @@ data Options is cli.Cli {
 claim never uses saved_state.Database.change except [talk.respond]
 claim never uses commands.run except [talk.respond]
 claim never uses State.next except [commands.run]
+claim never uses State.again except [commands.run]
 
 fn main() {
   system.private_file_modes()  // The data says where the owner lives.

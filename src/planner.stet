@@ -67,6 +67,10 @@ pub fn next_slot(view: View, wishes: [Wish], now: Time, night_ends: Time, filter
 // start.
 pub fn can_start_by(view: View, wish: Wish, now: Time, start_by: Time, night_ends: Time) -> Bool {
   proved require night_ends - now <= 86_400
+  claim result
+    == (now + 30 <= start_by
+      and start_by + wish.goal.seconds <= night_ends
+      and view.allows_throughout(wish.subject, now, start_by + wish.goal.seconds))
 
   end = start_by + wish.goal.seconds
   if start_by - now < seconds_to_start or end > night_ends { return false }

@@ -312,6 +312,27 @@ pub fn State.next(edit self, now: Time) -> Instruction {
 
 // Repeats the unreported frame's offer, unless something since then has made it a bad one.
 pub fn State.again(self, now: Time) -> Instruction {
+  // It gives the frame that's out, just as it was offered, or else asks for that frame's report.
+  claim if succeeds {
+    @last_frame is some(frame) and frame.verdict is none and match result {
+      :expose(id, wish, start_by) => id == frame.id
+        and wish.goal == frame.goal
+        and frame.offer == Offer { coordinates: wish.subject.coordinates, start_by }
+      :report(id) => id == frame.id
+      else => false
+    }
+  }
+
+  // A repeated offer is as safe as a new one, by what's saved now.
+  claim if succeeds and result is :expose(_, wish, start_by) { @may_offer(wish, now, start_by) }
+
+  // A frame that could still be taken as it was offered isn't given up.
+  claim if succeeds and @last_frame is some(frame) and frame.offer is some(offer) {
+    limit = @moon_limits.row(frame.goal.filter)
+    wish = Wish { goal: frame.goal, subject: Subject { coordinates: offer.coordinates, limit } }
+    if @may_offer(wish, now, offer.start_by) { result is :expose(_, _, _) }
+  }
+
   frame = @unreported_frame() else fail Refusal.none_unreported
   report = Instruction.report(frame.id)
   offer = frame.offer else return report
@@ -324,6 +345,21 @@ pub fn State.again(self, now: Time) -> Instruction {
   if goal.is_finished() or wish.subject.coordinates != offer.coordinates { return report }
   if not planner.can_start_by(@view(), wish, now, offer.start_by, night.ends) { return report }
   :expose(frame.id, wish, offer.start_by)
+}
+
+// What NOTES.md asks of any exposure that's offered, apart from which goal it's for.
+spec fn State.may_offer(self, wish: Wish, now: Time, start_by: Time) -> Bool {
+  end = start_by + wish.goal.seconds
+  @wants(wish)
+    and @night is some(night)
+    and night.filter == wish.goal.filter
+    and night.is_focused
+    and not night.is_cloudy
+    and now + 30 <= start_by
+    and end <= night.ends <= now + 86_400
+    and @site is some(site)
+    and @outline() is some(outline)
+    and View { site, outline }.allows_throughout(wish.subject, now, end)
 }
 
 pub fn State.report(edit self, id: FrameId, verdict: Verdict) {
