@@ -46,6 +46,7 @@ A request is one line of words. Unless it says otherwise below, the reply is `OK
 |-|-|
 | `OPEN end` | Begin a night now, which ends at that time, within 24 hours. |
 | `NEXT` | Ask for work. |
+| `AGAIN` | Get the unreported frame's `EXPOSE` line again. See [Picking up a lost offer](#picking-up-a-lost-offer). |
 | `KEPT frame`, `SPOILED frame` | Report a frame. It's safe to repeat the latest report. |
 | `FOCUSED filter` | Confirm focus, through the filter that was last asked for. |
 | `REFOCUS` | Pause for focusing, until the next `FOCUSED`. |
@@ -58,7 +59,7 @@ A request is one line of words. Unless it says otherwise below, the reply is `OK
 | `FOCUS target ra dec filter` | Put that filter in, focus, and send `FOCUSED`. |
 | `WAIT time` | Ask again then, when a target comes into view or the moon stops barring it. |
 | `PAUSED` | Send `CLEAR` once the clouds have gone. |
-| `REPORT frame` | Report that frame first. If it never saw the offer, the frame is spoiled. |
+| `REPORT frame` | Report that frame first. If it has lost the offer, or never saw it, send `AGAIN`. |
 | `DONE` | Stop. No frame that's still wanted fits in what's left of the night. |
 
 - **Angles** are decimal degrees, or `degrees:minutes:seconds`. A right ascension with colons is in hours, but **one without is in degrees**. Replies use decimal degrees.
@@ -67,6 +68,23 @@ A request is one line of words. Unless it says otherwise below, the reply is `OK
 - **A refusal** is `ERR`, a word from src/refusal.stet and an explanation, and changes nothing. The server closes the connection after `ERR unknown` (not a command), `ERR long` (a line over 256 KB), `ERR busy` (no room for the connection) and `ERR down` (the change may or may not have been saved).
 - **If the clock is set back** to over 24 hours before the night's end, `NEXT` gives `ERR clock` in place of new work. Ask again once the clock is right. If it was wrong when the night was opened, send `CLOSE` and `OPEN`.
 - **There's room** for 1,000 targets, 10,000 goals, 4,000 points in the outline, and moon limits of ten steps for 100 filters. With all of those, `NEXT` takes about a second.
+
+## Picking up a lost offer
+A script that has just started, or has reconnected, should send `AGAIN` before anything else. It works from any connection, any number of times, and after the server has been restarted.
+
+| `AGAIN` replies | The script should |
+|-|-|
+| `EXPOSE …`, word for word as before | **If it has already taken that frame, report it, and not take it twice.** Otherwise treat it like any other offer: take the frame, and report it. |
+| `REPORT frame` | Not take the frame. Report it as usual if it was already taken, and as spoiled if it wasn't. |
+| `ERR no_frame` | Carry on with `OPEN` or `NEXT`. No frame is unreported. |
+
+The server can't tell whether a frame was taken, so have the script save each frame's number with its image.
+
+`AGAIN` gives `REPORT` with fewer than 30 seconds left to `start-by`, counted as for `NEXT`, and for a frame that was offered by a build without `AGAIN`. It also gives `REPORT` if the frame shouldn't be taken any more:
+- You're paused by `CLOUDS` or `REFOCUS`. A script that knows this can leave the frame unreported, and send `AGAIN` after `CLEAR` or `FOCUSED`.
+- The frame's night has been closed, or the clock is over 24 hours before its end.
+- You've changed its target's coordinates, or lowered its goal so that it's finished.
+- By the present site, outline and moon limit, it's hidden or barred at a checked minute from now to its latest end.
 
 ## Moon limits
 While the moon's altitude is above 0, even behind your roof, each step applies if the moon is at least that percent lit. It bars a target that's that many degrees from the moon, or fewer, so 180 bars the whole sky. A frame is offered only if its goal is barred at none of its checked minutes, so the script may have to wait for moonset.
@@ -82,7 +100,7 @@ These are starting points, to adjust for your sky and your filters:
 | Ha and SII | `MOONLIMIT Ha 20,15 50,30 90,45` | Shoot under any moon, but not beside it. |
 
 ## What's proved
-**Exposures**
+**Exposures,** whether from `NEXT` or `AGAIN`
 - An exposure is offered only if its target's computed direction is above the saved outline at every checked minute, whenever it starts up to `start-by`. The saved outline hides just what straight lines through your points do.
 - An exposure is offered only if its filter's saved moon limit bars it at no checked minute, whenever it starts up to `start-by`. That goes by the moon's computed place and percent. While a step of 180 degrees applies, it bars every target.
 - `start-by` is at least 30 seconds after the clock's reading, in whole seconds, when the request gets its turn.
@@ -93,12 +111,17 @@ These are starting points, to adjust for your sky and your filters:
 - `CLOUDS` begins a pause, and within a night only `CLEAR` ends it.
 - `REFOCUS`, `OPEN` and asking for a filter each take the focus away. Only `FOCUSED`, for the filter that was last asked for, brings it back.
 
-**What's shot next**
+**What `NEXT` says to do**
 - Of the unfinished goals that have room for a frame now, none disappears sooner than the one that `EXPOSE` or `FOCUS` names. A goal disappears when its target is hidden or the moon bars it.
 - The script isn't told to wait past a time when a frame would fit, or to stop while one still would. A frame does fit at the time that `WAIT` gives.
 - It's told to report exactly when a frame is unreported. Otherwise, until the night ends, clouds get no instruction but `PAUSED`.
 - It's told to pause only during clouds, and to focus only when that filter isn't in focus.
-- Each `EXPOSE` has a new number. No other reply to `NEXT` issues a frame, and only `FOCUS` changes the filter or the focus.
+- Each `EXPOSE` from `NEXT` has a new number. No other reply to `NEXT` issues a frame, and only `FOCUS` changes the filter or the focus.
+
+**Repeating an offer**
+- `NEXT` saves each offer with its frame. `AGAIN` gives the unreported frame's number, target, coordinates, filter, length and `start-by` as they were saved, or else asks for that frame's report.
+- It asks for the report only if the offer wasn't saved, the target's coordinates have changed, or the offer would break a rule under Exposures.
+- `AGAIN` changes nothing, so it never issues a frame or touches a total, the focus or a pause, and a frame still counts once. It's refused exactly when no frame is unreported.
 
 **Your plan and your totals**
 - `SITE`, `HORIZON`, `TARGET`, `GOAL`, `DROP` and `MOONLIMIT` each make just the change that was asked for, so setting a limit never changes a total, the focus or a pause. No other command changes your plan, and only `OPEN` and `CLOSE` change when the night ends.
@@ -118,7 +141,7 @@ The store also checks on every change, as the server runs, that only a kept fram
 ## What's only tested
 - **The astronomy.** It's compared with published examples, and agrees with a second method to a second of arc, at random places and times from 1970 to 2106. Both allow for precession, but not nutation, aberration or refraction.
 - **The moon.** It's compared with published examples and three eclipses. At random places and times from 1970 to 2106, it agrees with a second method to a tenth of a degree, and its percent to a tenth of a point before rounding. That `MOON` gives the figures that limits go by is only tested too.
-- **Parsing and wording.** Generated requests are read back, with angles of either sign. Random nights, in both hemispheres, under every phase of the moon and with corrections along the way, are compared with a slow model, word for word.
+- **Parsing and wording.** Generated requests are read back, with angles of either sign. Random nights, in both hemispheres, under every phase of the moon and with corrections along the way, are compared with a slow model, word for word. So are nights on which the script loses every offer.
 - **How ties are broken,** and that `start-by` is as late as it can be. Those random nights check these too.
-- **Failures.** Confirmed totals and offers survive crashes, power failures and a bad disk. Pauses, corrections and moon limits survive a power failure. Scripts can't race each other, half a line isn't run, and a reply doesn't wait for later requests.
-- **The built server.** test/run.py tries the largest plan with and without moon limits, data from before there were limits, a full server, and that only its user can read the data.
+- **Failures.** Confirmed totals and offers survive crashes, power failures and a bad disk, and `AGAIN` then repeats the offer. Pauses, corrections and moon limits survive a power failure. Scripts can't race each other, half a line isn't run, and a reply doesn't wait for later requests.
+- **The built server.** test/run.py tries the largest plan with and without moon limits, data from before there were limits and from before `AGAIN`, a full server, and that only its user can read the data.
