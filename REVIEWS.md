@@ -1,0 +1,28 @@
+# Reviews
+
+## 2027-01-07, at 731cae7: no bug found
+
+### What I tried
+All of it was on the built server, mostly with its clock set from outside.
+- **A model of my own,** with its own astronomy, on 117 random runs of 200 steps from 2020 to 2090. They took in both poles, walls at north, moon limits, corrections, pauses, kills and a clock set back. About 23,000 replies to `NEXT`, 47,000 to `AGAIN` and all the totals matched. The model took the moon from `MOON`, which was within 0.3 degrees and one point of a rougher formula.
+- **Edges and odd text:** 30 and 29 seconds before `start-by`, `AGAIN` after a restart and in a later night, extreme angles, counts and times, Unicode names, CRLF, half a line, an overlong line, an HTTP request, and README.md's example.
+- **Callers:** 12 scripts racing on `NEXT`, `AGAIN` and both reports. Each frame counted once, and the totals outlasted a kill.
+- **The data:** a second server on the same folder, a link to it, a folder replaced or removed in use, writes that fail, and files cut short, damaged or missing. Each was harmless or refused, except as in 5 below.
+- **The largest plan,** with the most limits and a jagged outline: `NEXT` took under a second.
+
+### Gaps for the owner to decide
+None is a bug by SPEC.md, README.md or NOTES.md, but I saw each, and each could hurt. Worst first. The plan is the ticket's: `SITE 51.48 -0.12`, `HORIZON 0,20`, and a goal for M42 in Ha, on the night of 7 January 2027.
+
+1. **It will point beside the sun.** At 11:00 on 17 June 2027, with a goal for `TARGET M1 83.633 22.014`, `OPEN 2027-06-18T03:00:00Z` is accepted, and `NEXT` gives `FOCUS` and then `EXPOSE` for M1, about 2 degrees from the sun. A script that opens its night early could ruin the camera. Should the server refuse work while the sun is up?
+2. **A slow clock can point at the roof.** At 02:00, M42 has set and `NEXT` gives `DONE`. Set the clock back an hour, to before the night was opened, and it offers M42. A machine that restarts without a clock battery could do this.
+3. **A frame that was never taken can still go down as spoiled,** which the ticket set out to stop. Get the offer and send `CLOUDS`: `AGAIN` gives `REPORT 1`, where the ticket says that it repeats the offer. A script that has just restarted can't tell that from an offer that has run out, so it sends `SPOILED 1`, as README.md says to. This is the first open question in NOTES.md.
+4. **`AGAIN` hands a frame that's being taken to a second script.** Both get `EXPOSE 1`. If the second sends `SPOILED 1`, the first one's `KEPT 1` gets `ERR reported`, and the good frame isn't counted.
+5. **Data that's cut short after a crash opens with lower totals.** Keep 20 frames, kill the server, and cut `state.1` to 4,096 bytes, as a broken copy might. The server starts with 6 kept and offers frame 7 again, and its log mentions only 39 bytes removed. After a clean stop, the same cut is refused. This is the store library's way, and README.md says nothing of backups.
+6. **Slips in the plan get `OK`.** `TARGET M42 5.588 -5.391`, in decimal hours, is taken as degrees, 78 from M42. Giving M42 the coordinates of M81 keeps M42's totals. `DROP M42` erases them for good.
+7. **A thin mast can be missed.** With `HORIZON 0,20 180.1,20 180.1,80 180.2,80 180.2,20`, a frame is offered at 22:28 that passes behind it between two checked minutes.
+8. **Clouds reported just before `OPEN` are forgotten.** If the last night ran out without `CLOSE`, `CLOUDS` gets `OK`, and the next night still offers exposures with no `CLEAR`.
+9. **A short gap can be lost to focusing.** With `HORIZON 0,60 180,60 180,20 182.4,20 182.4,60`, `NEXT` gives `WAIT` until 22:29, and only then `FOCUS`. After three minutes of focusing it gives `DONE`, though there were 89 idle minutes to focus in.
+10. **`AGAIN` passes over a more urgent goal.** Get the offer, and add a goal for `TARGET X 355 14`, which is hidden after 21:35. `AGAIN` still gives M42, which lasts until 01:39. This is the second open question in NOTES.md.
+
+### What's called proved
+The claims on `commands.run` don't say that `NEXT` chooses from the saved data, or that what it chose is kept. In a scratch copy, I had it plan from a copy of the data with the wrong site, and throw that copy away. I also swapped kept and spoiled in `GOALS`, which has no claims. `stet prove` still passed, and the tests failed. The committed code is right in both places, and README.md now says that they're only tested.
