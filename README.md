@@ -100,10 +100,12 @@ These are starting points, to adjust for your sky and your filters:
 | Ha and SII | `MOONLIMIT Ha 20,15 50,30 90,45` | Shoot under any moon, but not beside it. |
 
 ## What's proved
+These rules are proved of the server's decisions. [Where the proofs stop](#where-the-proofs-stop) says what they leave to tests.
+
 **Exposures,** whether from `NEXT` or `AGAIN`
 - An exposure is offered only if its target's computed direction is above the saved outline at every checked minute, whenever it starts up to `start-by`. The saved outline hides just what straight lines through your points do.
 - An exposure is offered only if its filter's saved moon limit bars it at no checked minute, whenever it starts up to `start-by`. That goes by the moon's computed place and percent. While a step of 180 degrees applies, it bars every target.
-- `start-by` is at least 30 seconds after the clock's reading, in whole seconds, when the request gets its turn.
+- `start-by` is at least 30 seconds from the start of the second in which the server took up the request.
 - An exposure is offered only through the filter that's in focus, never during a pause, never for a finished goal, and it's over by the end of the night.
 - `EXPOSE`, `FOCUS` and `WAIT` are only given in the 24 hours before the night's end, and the search for work never covers more than that.
 
@@ -114,34 +116,37 @@ These are starting points, to adjust for your sky and your filters:
 **What `NEXT` says to do**
 - Of the unfinished goals that have room for a frame now, none disappears sooner than the one that `EXPOSE` or `FOCUS` names. A goal disappears when its target is hidden or the moon bars it.
 - The script isn't told to wait past a time when a frame would fit, or to stop while one still would. A frame does fit at the time that `WAIT` gives.
-- It's told to report exactly when a frame is unreported. Otherwise, until the night ends, clouds get no instruction but `PAUSED`.
-- It's told to pause only during clouds, and to focus only when that filter isn't in focus.
+- The script gets `REPORT` whenever a frame is unreported, and never otherwise.
+- During clouds it gets only `REPORT` or `PAUSED`, until the night ends. It gets `PAUSED` at no other time.
+- It's told to focus only when that filter isn't in focus.
 - Each `EXPOSE` from `NEXT` has a new number. No other reply to `NEXT` issues a frame, and only `FOCUS` changes the filter or the focus.
 
 **Repeating an offer**
-- `NEXT` saves each offer with its frame. `AGAIN` gives the unreported frame's number, target, coordinates, filter, length and `start-by` as they were saved, or else asks for that frame's report.
-- It asks for the report only if the offer wasn't saved, the target's coordinates have changed, or the offer would break a rule under Exposures.
+- `AGAIN` gives the unreported frame's number, target, coordinates, filter, length and `start-by` just as `NEXT` recorded them, or else asks for that frame's report.
+- It asks for the report only if no offer was recorded, the target's coordinates have changed, or the offer would break a rule under Exposures.
 - `AGAIN` changes nothing, so it never issues a frame or touches a total, the focus or a pause, and a frame still counts once. It's refused exactly when no frame is unreported.
 
 **Your plan and your totals**
 - `SITE`, `HORIZON`, `TARGET`, `GOAL`, `DROP` and `MOONLIMIT` each make just the change that was asked for, so setting a limit never changes a total, the focus or a pause. No other command changes your plan, and only `OPEN` and `CLOSE` change when the night ends.
 - A frame's first report adds one to its goal's total of kept or of spoiled frames. Nothing else changes a total, and it goes away only with its target.
-- A command is refused exactly when `is_accepted` in src/promised.stet says so, and a refusal changes nothing.
+- A well-formed command is accepted unless it's ruled out by a fixed list of reasons, such as an unknown target or no open night. The list is `is_accepted`, in src/promised.stet. A refusal changes nothing.
 - No change leaves a goal without its target, an unreported frame without its goal, or a night without a site and an outline.
 
-**Where the proofs stop**
-- They begin with a request that's been parsed and has got its turn at the store, and end with an instruction that has yet to be worded and sent.
-- They take the astronomy as given: a target's direction, the moon's direction and percent, and the angle between the two. `View.shows` and `View.moon_bars` say what "in view" and "barred" mean in terms of those, and the search is proved to agree with them.
-- They trust the machine's clock, and say nothing about the sky between two checked minutes.
-- They take the store's word for what it saves, and for making one change at a time.
-- They're about requests that finish. They don't rule out a panic, which would end that connection and save nothing.
+The server also checks each change as it runs: only a kept frame may change a total of kept frames, and a frame has to be issued in focus and reported once.
 
-The store also checks on every change, as the server runs, that only a kept frame has changed a total of kept frames, and that a frame is issued in focus and reported once.
+### Where the proofs stop
+- The rules about `NEXT` are proved of the code that chooses what to do, and the reply is proved to be its choice. But it's only tested that this code is handed your saved plan and night, and that the frame or filter that it chooses is then saved.
+- The proofs don't cover reading a request, or wording and sending a reply. Nor do they cover what `GOALS`, `TARGETS`, `MOONLIMITS` and `MOON` show.
+- They take the astronomy as given: a target's direction, the moon's direction and percent, and the angle between the two. They also take as given what "in view" and "barred" mean, which `View.shows` and `View.moon_bars` define in src/view.stet.
+- They trust the machine's clock, and say nothing about the sky between two checked minutes.
+- They trust Stet's storage library to save each change, and to make one at a time.
+- They don't rule out an internal error (a panic), which would end that connection and save nothing from that request.
 
 ## What's only tested
 - **The astronomy.** It's compared with published examples, and agrees with a second method to a second of arc, at random places and times from 1970 to 2106. Both allow for precession, but not nutation, aberration or refraction.
 - **The moon.** It's compared with published examples and three eclipses. At random places and times from 1970 to 2106, it agrees with a second method to a tenth of a degree, and its percent to a tenth of a point before rounding. That `MOON` gives the figures that limits go by is only tested too.
 - **Parsing and wording.** Generated requests are read back, with angles of either sign. Random nights, in both hemispheres, under every phase of the moon and with corrections along the way, are compared with a slow model, word for word. So are nights on which the script loses every offer.
-- **How ties are broken,** and that `start-by` is as late as it can be. Those random nights check these too.
+- **That `NEXT` goes by your saved plan, and saves what it chose.** Those random nights check this too.
+- **How ties are broken,** and that `start-by` is as late as it can be, on the same nights.
 - **Failures.** Confirmed totals and offers survive crashes, power failures and a bad disk, and `AGAIN` then repeats the offer. Pauses, corrections and moon limits survive a power failure. Scripts can't race each other, half a line isn't run, and a reply doesn't wait for later requests.
 - **The built server.** test/run.py tries the largest plan with and without moon limits, data from before there were limits and from before `AGAIN`, a full server, and that only its user can read the data.
