@@ -26,3 +26,23 @@ None is a bug by SPEC.md, README.md or NOTES.md, but I saw each, and each could 
 
 ### What's called proved
 The claims on `commands.run` don't say that `NEXT` chooses from the saved data, or that what it chose is kept. In a scratch copy, I had it plan from a copy of the data with the wrong site, and throw that copy away. I also swapped kept and spoiled in `GOALS`, which has no claims. `stet prove` still passed, and the tests failed. The committed code is right in both places, and README.md now says that they're only tested.
+
+## 2027-01-07, second review, at 92f4493: no bug found
+
+### What I tried
+I looked where the review above didn't. All of it was on the built server, with the real clock.
+- **Upgrades:** data from real builds of ec76625 and 596d4f2, killed or stopped with a frame out and a pause on. The totals, limits, focus and pause all carried over. Going back to an older build was refused, and harmed nothing.
+- **Long use:** 134,000 frames and 257,000 outlines of 4,000 points, through 200 stops at random moments by SIGKILL, SIGTERM, SIGINT and SIGHUP. No confirmed frame or offer was lost, none counted twice, and the folder was under 6 MB after each stop.
+- **Load, on the largest plan:** 60 frames on one connection, 25 `NEXT`s sent at once, and 100 callers that never read their `GOALS`, followed by a shutdown. `NEXT` took about a second throughout. Other callers wait their turn, so 20 connections that sent `NEXT` together held up a `CLOUDS` for 21 seconds.
+- **Text:** about 75 odd angles, times and lines, such as signs inside `d:m:s`, a leap second, bad UTF-8, a line of 131,000 words and a wall of 4,000 points. Also a connection that's closed for writing.
+- **Folders:** one that already held other files, and one data folder inside another.
+- **A short night in real time,** through a two-minute gap, reconnecting for every offer. `WAIT`, `start-by` and `DONE` matched my own figures.
+
+### More gaps for the owner to decide
+None is a bug by SPEC.md, README.md or NOTES.md, but I saw each, and each could hurt. Worst first. The plan is README.md's site and goal for M81 in Ha, with `HORIZON 0,20`.
+
+11. **A script that restarts can't tell whether to open a night.** After `ERR no_frame`, README.md says "Carry on with `OPEN` or `NEXT`", and either can go wrong. If you sent `CLOUDS` and `CLOSE` for rain, its `OPEN` is accepted, and it gets `FOCUS` and then `EXPOSE`. If it tries `NEXT` first, and last night ran out without `CLOSE`, it gets `DONE` and not `ERR no_night`, so it stops with the whole night ahead.
+12. **A goal that always spoils can take the whole night.** With a goal for Polaris too, I spoiled 500 frames in a row. Every one was of M81, and Polaris got none. A tree that has outgrown the outline, or a target with no guide star, would do this. Should a run of spoiled frames set a goal aside?
+13. **Any user of the machine can find out where you live.** The data folder is private for that reason, but `MOON` answers any caller to a millionth of a degree. From one reply, and a second server to try guesses on, I got another site back to within a meter. The same caller can send `DROP`.
+14. **A limit for a misspelled filter gets `OK`, and protects nothing.** With the moon up, `MOONLIMIT Ha 0,180` makes `NEXT` give `WAIT`. With `MOONLIMIT HA 0,180` in its place, it gives `FOCUS` and then `EXPOSE` in Ha.
+15. **Frames that can't have been taken still count.** Nine frames of 300 seconds were offered and kept in a hundredth of a second, as they might be if the camera failed at once and the script didn't notice. The goal was then finished, and `SPOILED` for the last of them got `ERR reported`. The count can be raised, but the total of kept frames stays wrong.
