@@ -617,3 +617,49 @@ test "a clock that's set back gets the offer only if the frame could start then 
   server.now = at(clock)
   expect server.send("AGAIN") == reply
 }
+
+// ## The sun
+
+const polaris = "Polaris 37.955 89.264"
+
+// The clock stands at that time, and each target has a goal in Ha.
+fn london(now: Time, targets: [Str]) -> Server {
+  var server = server_after(["SITE 51.48 -0.12", "HORIZON 0,20"])
+  server.now = now
+  for target in targets { server.add_target(target) }
+  server
+}
+
+fn Server.add_target(edit self, target: Str) {
+  @play([("TARGET {target}", "OK"), ("GOAL {target.cut(' ').0} Ha 300 9", "OK")])
+}
+
+test "a target beside the sun isn't shot, though a night can be opened in daylight" {
+  now = times.parse("2027-06-17T11:00:00Z") else panic("it's a valid time")
+  var server = london(now, ["M1 83.633 22.014"])
+  server.play([("OPEN 2027-06-18T03:00:00Z", "OK"), ("NEXT", "DONE")])
+}
+
+test "the script waits for dusk" {
+  var server = london(at("07T12:00:00"), [polaris])
+  server.play([("OPEN 2027-01-08T06:00:00Z", "OK"), ("NEXT", "WAIT 2027-01-07T16:49:00Z")])
+  server.now = at("07T16:49:00")
+  expect server.send("NEXT") == "FOCUS {polaris} Ha"
+}
+
+test "a frame has to be over by dawn, at the site that was last sent" {
+  offer = "EXPOSE 1 {polaris} Ha 300 2027-01-09T07:19:00Z"
+  var server = london(at("09T06:00:00"), [polaris])
+  server.play([
+    ("OPEN 2027-01-09T12:00:00Z", "OK"),
+    ("NEXT", "FOCUS {polaris} Ha"),
+    ("FOCUSED Ha", "OK"),
+    ("NEXT", offer),
+    ("SITE 51.48 30", "OK"),
+    ("AGAIN", "REPORT 1"),
+    ("SITE 51.48 -0.12", "OK"),
+    ("AGAIN", offer),
+  ])
+  server.now = at("09T07:20:00")
+  server.play([("KEPT 1", "OK"), ("NEXT", "DONE")])
+}
