@@ -1,8 +1,8 @@
 // Where the moon is, and how much of it is lit. The formulas are from Meeus, Astronomical
-// Algorithms, chapters 25, 47 and 48, with only the larger terms. They're good to a tenth of a
-// degree.
+// Algorithms, chapters 47 and 48, with only the larger terms. They're good to a tenth of a degree.
 import ./angles { Elevation }
 import ./sky { Direction, Site }
+import ./sun
 
 pub type Percent = Int where 0 <= it <= 100
 
@@ -18,7 +18,7 @@ pub fn seen_from(site: Site, at: Moment) -> Moon {
   centuries = sky.days_from_j2000(at) / 36_525.0
   place = position(centuries)
   central = sky.ecliptic_direction(site, place.longitude, place.latitude, at)
-  lit = 100.0 * lit_fraction(place, sun_longitude(centuries))
+  lit = 100.0 * lit_fraction(place, sun.longitude(centuries))
   Moon {
     direction: Direction { ..central, altitude: with_parallax(central.altitude, place.kilometers) },
     percent: lit.round().to_int(0, 100) else panic("a fraction is between 0 and 1"),
@@ -30,7 +30,7 @@ fn position(t: F64) -> Position {
   // The mean elongation, the moon's and the sun's mean anomalies, and the argument of latitude.
   d = (297.8501921 + 445_267.1114034 * t).to_radians()
   m = (134.9633964 + 477_198.8675055 * t).to_radians()
-  s = sun_anomaly(t)
+  s = sun.mean_anomaly(t)
   f = (93.272095 + 483_202.0175233 * t).to_radians()
 
   longitude = 218.3164477
@@ -69,16 +69,9 @@ fn position(t: F64) -> Position {
   Position { longitude: longitude.to_radians(), latitude: latitude.to_radians(), kilometers }
 }
 
-fn sun_anomaly(t: F64) -> F64 { (357.5291092 + 35_999.0502909 * t).to_radians() }
-
-fn sun_longitude(t: F64) -> F64 {
-  s = sun_anomaly(t)
-  (280.46646 + 36_000.76983 * t + 1.914602 * s.sin() + 0.019993 * (2.0 * s).sin()).to_radians()
-}
-
 // This is the figure that almanacs give, which is the same for every site.
-fn lit_fraction(place: Position, sun: F64) -> F64 {
-  elongation = (place.latitude.cos() * (place.longitude - sun).cos()).acos()
+fn lit_fraction(place: Position, sun_longitude: F64) -> F64 {
+  elongation = (place.latitude.cos() * (place.longitude - sun_longitude).cos()).acos()
   phase = elongation.sin().atan2(place.kilometers / sun_kilometers - elongation.cos())
   (1.0 + phase.cos()) / 2.0
 }

@@ -16,7 +16,7 @@ test "the position matches Meeus's example 47.a" {
 }
 
 test "the lit fraction matches Meeus's example 48.a" {
-  lit = lit_fraction(position(centuries_to_1992_04_12), sun_longitude(centuries_to_1992_04_12))
+  lit = lit_fraction(position(centuries_to_1992_04_12), sun.longitude(centuries_to_1992_04_12))
   expect (lit - 0.6786).abs() < 0.0005
 }
 
