@@ -1,6 +1,6 @@
 // Plays random nights through the protocol, and judges each reply by a slow model of the README.
-// The model shares only `sky.direction` and `moon.seen_from` with the server, which have tests of
-// their own.
+// The model shares only `sky.direction`, `moon.seen_from` and `sun.direction` with the server,
+// which have tests of their own.
 import sim
 import ./backyard { at }
 import ./commands
@@ -9,6 +9,7 @@ import ./sky { Coordinates, Direction, Site }
 import ./state { State }
 import ./times { Time }
 import ./moon
+import ./sun
 
 const names: [Str; 3] = ["a", "b", "c"]
 const sidereal_day = 86_164
@@ -116,7 +117,12 @@ fn Model.direction(self, star: Size, minute: Int) -> Direction {
   )
 }
 
+fn Model.is_light(self, seconds: Int) -> Bool {
+  sun.direction(@place(), Moment.from_seconds(seconds)).altitude > -6_000_000
+}
+
 fn Model.is_in_view(self, star: Size, minute: Int) -> Bool {
+  if @is_light(minute * 60) { return false }
   seen = @direction(star, minute)
   (_, left) = @outline[seen.azimuth / 10_000_000]
   (_, right) = @outline[seen.azimuth / 10_000_000 + 1]
@@ -333,5 +339,20 @@ test "a night goes as the model says when the script loses every offer" {
     model.open_night()
     for _ in 0..16 { model.take_step() }
     model.expect_totals()
+  })
+}
+
+// The stars are in the same place each sidereal day, so on some of those days it's twilight.
+test "a night goes as the model says when dusk or dawn comes within the hour" {
+  simulate(() => {
+    var model = random_backyard()
+    model.now = sim.one_of(
+      List
+        .filled_by(366, day => model.now + day * sidereal_day)
+        .filter(start => model.is_light(start) != model.is_light(start + 3_600))
+    )
+    model.loses_offers = Sim.below(2) == 0
+    model.open_night()
+    for _ in 0..16 { model.take_step() }
   })
 }

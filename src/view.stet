@@ -4,6 +4,7 @@ import ./horizon { Outline }
 import ./moon { Moon }
 import ./moon_limit { MoonLimit }
 import ./sky { Coordinates, Direction, Site }
+import ./sun
 import ./times { Minute, Time }
 
 pub data View { site: Site, outline: Outline }
@@ -15,8 +16,12 @@ pub data Subject { coordinates: Coordinates, limit: MoonLimit? = none }
 pub data Window { from: Time, until: Time }
 
 // ## What the claims mean
-// The server doesn't run these. `shows` and `moon_bars` are ordinary functions all the same, since
-// as spec functions they'd send each proof into the astronomy.
+// The server doesn't run these. The first three are ordinary functions all the same, since as spec
+// functions they'd send each proof into the astronomy.
+
+pub fn View.is_dark(self, minute: Minute) -> Bool {
+  sun.direction(@site, Moment.from_seconds(minute * 60)).altitude <= -6_000_000
+}
 
 pub fn View.shows(self, target: Coordinates, minute: Minute) -> Bool {
   @outline.is_cleared_by(sky.direction(@site, target, Moment.from_seconds(minute * 60)))
@@ -44,7 +49,7 @@ pub fn View.moon_bars(self, subject: Subject, minute: Minute) -> Bool {
 }
 
 pub spec fn View.allows(self, subject: Subject, minute: Minute) -> Bool {
-  @shows(subject.coordinates, minute) and not @moon_bars(subject, minute)
+  @is_dark(minute) and @shows(subject.coordinates, minute) and not @moon_bars(subject, minute)
 }
 
 // The checked minutes are the whole minutes of the clock, from the one at or before `from` to the
