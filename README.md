@@ -1,5 +1,5 @@
 # Backyard Imaging Night
-A TCP server that tells an astrophotographer's capture script what to shoot next. Give it your horizon outline, your targets, the exposures that you want through each filter, and how much moon each filter can stand. It offers only frames that will clear the rooftops and the moon, takes first the goal that's about to disappear, and carries unfinished totals into the next night.
+A TCP server that tells an astrophotographer's capture script what to shoot next. Give it your horizon outline, your targets, the exposures that you want through each filter, and how much moon each filter can stand. It offers only frames that will be taken in the dark, clear of the rooftops and the moon, takes first the goal that's about to disappear, and carries unfinished totals into the next night.
 
     stet build
     tmp/main --port 7624 --data data
@@ -57,7 +57,7 @@ A request is one line of words. Unless it says otherwise below, the reply is `OK
 |-|-|
 | `EXPOSE frame target ra dec filter seconds start-by` | Take one frame, and report it. If the shutter can't open by `start-by`, which is at least 30 seconds from the start of the second in which the server took up the request, report it as spoiled without taking it. |
 | `FOCUS target ra dec filter` | Put that filter in, focus, and send `FOCUSED`. |
-| `WAIT time` | Ask again then, when a target comes into view or the moon stops barring it. |
+| `WAIT time` | Ask again then, when it gets dark, a target comes into view or the moon stops barring it. |
 | `PAUSED` | Send `CLEAR` once the clouds have gone. |
 | `REPORT frame` | Report that frame first. If it has lost the offer, or never saw it, send `AGAIN`. |
 | `DONE` | Stop. No frame that's still wanted fits in what's left of the night. |
@@ -65,6 +65,7 @@ A request is one line of words. Unless it says otherwise below, the reply is `OK
 - **Angles** are decimal degrees, or `degrees:minutes:seconds`. A right ascension with colons is in hours, but **one without is in degrees**. Replies use decimal degrees.
 - **Times** are RFC 3339, such as `2027-01-08T06:00:00Z` or `2027-01-08T07:00:00+01:00`. Replies use UTC.
 - **The checked minutes** are the clock's whole minutes, from the one at or before the offer to the one at or after the exposure's latest end. Between two of them a target can climb a quarter of a degree, and its azimuth can change by more, the higher it is. So draw a thin mast a little too tall, and at least a degree wide, which is enough up to an altitude of 75.
+- **Daylight hides every target,** whenever the sun's center is above -6 degrees from your site, without refraction. So a night can be opened early, or end late: the script waits for dusk, and its last frame is over by dawn.
 - **A refusal** is `ERR`, a word from src/refusal.stet and an explanation, and changes nothing. The server closes the connection after `ERR unknown` (not a command), `ERR long` (a line over 256 KB), `ERR busy` (no room for the connection) and `ERR down` (the change may or may not have been saved).
 - **If the clock is set back** to over 24 hours before the night's end, `NEXT` gives `ERR clock` in place of new work. Ask again once the clock is right. If it was wrong when the night was opened, send `CLOSE` and `OPEN`.
 - **There's room** for 1,000 targets, 10,000 goals, 4,000 points in the outline, and moon limits of ten steps for 100 filters. With all of those, `NEXT` takes about a second.
@@ -84,7 +85,7 @@ The server can't tell whether a frame was taken, so have the script save each fr
 - You're paused by `CLOUDS` or `REFOCUS`. A script that knows this can leave the frame unreported, and send `AGAIN` after `CLEAR` or `FOCUSED`.
 - The frame's night has been closed, or the clock is over 24 hours before its end.
 - You've changed its target's coordinates, or lowered its goal so that it's finished.
-- By the present site, outline and moon limit, it's hidden or barred at a checked minute from now to its latest end.
+- By the present site, outline and moon limit, it's hidden, in daylight or barred at a checked minute from now to its latest end.
 
 ## Moon limits
 While the moon's altitude is above 0, even behind your roof, each step applies if the moon is at least that percent lit. It bars a target that's that many degrees from the moon, or fewer, so 180 bars the whole sky. A frame is offered only if its goal is barred at none of its checked minutes, so the script may have to wait for moonset.
@@ -104,6 +105,7 @@ These rules are proved of the server's decisions. [Where the proofs stop](#where
 
 **Exposures,** whether from `NEXT` or `AGAIN`
 - An exposure is offered only if its target's computed direction is above the saved outline at every checked minute, whenever it starts up to `start-by`. The saved outline hides just what straight lines through your points do.
+- An exposure is offered only if the sun's computed altitude from the saved site is -6 degrees or lower at every checked minute, whenever it starts up to `start-by`.
 - An exposure is offered only if its filter's saved moon limit bars it at no checked minute, whenever it starts up to `start-by`. That goes by the moon's computed place and percent. While a step of 180 degrees applies, it bars every target.
 - `start-by` is at least 30 seconds from the start of the second in which the server took up the request.
 - An exposure is offered only through the filter that's in focus, never during a pause, never for a finished goal, and it's over by the end of the night.
@@ -114,7 +116,7 @@ These rules are proved of the server's decisions. [Where the proofs stop](#where
 - `REFOCUS`, `OPEN` and asking for a filter each take the focus away. Only `FOCUSED`, for the filter that was last asked for, brings it back.
 
 **What `NEXT` says to do**
-- Of the unfinished goals that have room for a frame now, none disappears sooner than the one that `EXPOSE` or `FOCUS` names. A goal disappears when its target is hidden or the moon bars it.
+- Of the unfinished goals that have room for a frame now, none disappears sooner than the one that `EXPOSE` or `FOCUS` names. A goal disappears when its target is hidden, it gets light or the moon bars it.
 - The script isn't told to wait past a time when a frame would fit, or to stop while one still would. A frame does fit at the time that `WAIT` gives.
 - The script gets `REPORT` whenever a frame is unreported, and never otherwise.
 - During clouds it gets only `REPORT` or `PAUSED`, until the night ends. It gets `PAUSED` at no other time.
@@ -137,15 +139,16 @@ The server also checks each change as it runs: only a kept frame may change a to
 ### Where the proofs stop
 - The rules about `NEXT` are proved of the code that chooses what to do, and the reply is proved to be its choice. But it's only tested that this code is handed your saved plan and night, and that the frame or filter that it chooses is then saved.
 - The proofs don't cover reading a request, or wording and sending a reply. Nor do they cover what `GOALS`, `TARGETS`, `MOONLIMITS` and `MOON` show.
-- They take the astronomy as given: a target's direction, the moon's direction and percent, and the angle between the two. They also take as given what "in view" and "barred" mean, which `View.shows` and `View.moon_bars` define in src/view.stet.
+- They take the astronomy as given: a target's direction, the sun's, the moon's direction and percent, and the angle from the moon to a target. They also take as given what "dark", "in view" and "barred" mean, which `View.is_dark`, `View.shows` and `View.moon_bars` define in src/view.stet.
 - They trust the machine's clock, and say nothing about the sky between two checked minutes.
 - They trust Stet's storage library to save each change, and to make one at a time.
 - They don't rule out an internal error (a panic), which would end that connection and save nothing from that request.
 
 ## What's only tested
 - **The astronomy.** It's compared with published examples, and agrees with a second method to a second of arc, at random places and times from 1970 to 2106. Both allow for precession, but not nutation, aberration or refraction.
+- **The sun.** It's compared with a published example and three eclipses, and agrees with a second method to 0.02 degrees, at random places and times from 1970 to 2106.
 - **The moon.** It's compared with published examples and three eclipses. At random places and times from 1970 to 2106, it agrees with a second method to a tenth of a degree, and its percent to a tenth of a point before rounding. That `MOON` gives the figures that limits go by is only tested too.
-- **Parsing and wording.** Generated requests are read back, with angles of either sign. Random nights, in both hemispheres, under every phase of the moon and with corrections along the way, are compared with a slow model, word for word. So are nights on which the script loses every offer.
+- **Parsing and wording.** Generated requests are read back, with angles of either sign. Random nights, in both hemispheres, through dusk and dawn, under every phase of the moon and with corrections along the way, are compared with a slow model, word for word. So are nights on which the script loses every offer.
 - **That `NEXT` goes by your saved plan, and saves what it chose.** Those random nights check this too.
 - **How ties are broken,** and that `start-by` is as late as it can be, on the same nights.
 - **Failures.** Confirmed totals and offers survive crashes, power failures and a bad disk, and `AGAIN` then repeats the offer. Pauses, corrections and moon limits survive a power failure. Scripts can't race each other, half a line isn't run, and a reply doesn't wait for later requests.

@@ -92,8 +92,9 @@ test "a script may be silent for 25 hours" {
   })
 }
 
-// Polaris is in view whatever the simulated clock says.
+// Polaris is in view all night.
 fn set_up_backyard() {
+  set_clock("2027-01-07T20:00:00Z")
   for line in ["SITE 51.48 0", "HORIZON 0,20", "TARGET Polaris 38 89.3", "GOAL Polaris L 600 2"] {
     expect send("owner", line) == "OK"
   }
@@ -119,7 +120,6 @@ test "the 30 seconds before start-by are counted from the second of the request"
     ("21:00:46.0", "DONE"),
   )
   with_server(() => {
-    set_clock("2027-01-07T20:00:00Z")
     set_up_backyard()
     expect send("script", "OPEN 2027-01-07T21:11:15Z") == "OK"
     expect send("script", "NEXT") == "FOCUS Polaris 38 89.3 L"
@@ -155,7 +155,6 @@ test "a fast clock that's put right is followed at once, however small the step"
 test "nothing is planned while the clock is too early for the night, and then the night goes on" {
   wrong_time = each("2026-12-08T21:00:00Z", "1970-01-01T00:01:00Z")
   with_server(() => {
-    set_clock("2027-01-07T20:00:00Z")
     set_up_backyard()
     open_and_focus("before")
     power_loss()

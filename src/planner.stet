@@ -100,8 +100,8 @@ pub spec fn Slot.is_usable(self, view: View, now: Time, night_ends: Time) -> Boo
     and view.allows_throughout(@wish.subject, @window.from, @window.until)
 }
 
-// A frame that's offered at `start` would be in view and clear of the moon throughout, and over in
-// time.
+// A frame that's offered at `start` would be in view, in the dark and clear of the moon
+// throughout, and over in time.
 pub spec fn Wish.fits(self, view: View, start: Int, night_ends: Time) -> Bool {
   end = start + 30 + @goal.seconds
   end <= night_ends and view.allows_throughout(@subject, start, end)

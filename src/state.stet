@@ -177,8 +177,8 @@ pub type Instruction =
   | done
 
 pub fn State.next(edit self, now: Time) -> Instruction {
-  // The saved target clears the saved outline, and its filter's saved limit doesn't bar it,
-  // whenever the exposure begins up to `start_by`.
+  // It's dark at the saved site, the saved target clears the saved outline, and its filter's saved
+  // limit doesn't bar it, whenever the exposure begins up to `start_by`.
   claim if succeeds and result is :expose(_, wish, start_by) {
     @targets.row(wish.goal.target) == wish.subject.coordinates
       and @moon_limits.row(wish.goal.filter) == wish.subject.limit

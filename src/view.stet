@@ -1,11 +1,14 @@
-// When a target can be shot from the backyard, given the rooftops and the moon.
-import ./angles { Separation }
+// When a target can be shot from the backyard, given the rooftops, the sun and the moon.
+import ./angles { Separation, degree }
 import ./horizon { Outline }
 import ./moon { Moon }
 import ./moon_limit { MoonLimit }
 import ./sky { Coordinates, Direction, Site }
 import ./sun
 import ./times { Minute, Time }
+
+// Civil twilight. Every target is hidden while the sun is any higher.
+const highest_sun = -6 * degree
 
 pub data View { site: Site, outline: Outline }
 
@@ -107,18 +110,23 @@ pub spec fn View.has_windows(
 // ## Finding the windows
 
 // The sky at each checked minute between two times. The astronomy is too slow to repeat for every
-// goal, so this keeps the moon's part of it, and the latest target's.
+// goal, so this keeps the sun's and the moon's parts of it, and the latest target's.
 pub type Scan {
   pub readonly view: View,
   pub readonly from: Time,
   pub readonly until: Time,
+  suns: List<Direction>,
   moons: List<Moon>,
   target: Coordinates? = none,
   sightings: List<Sighting> = [],
   moon_distances: List<Separation> = [],  // This stays empty until a limit needs it.
 }
   claim 0 <= @until - @from <= 86_400
-  claim @moons.size == @until.ceil_div(60) - @from / 60 + 1
+  claim @suns.size == @moons.size == @until.ceil_div(60) - @from / 60 + 1
+  claim every i, seen in @suns {
+    sun.direction(@view.site, start_of(@from / 60 + i)) returns _
+      and seen == sun.direction(@view.site, start_of(@from / 60 + i))
+  }
   claim every i, seen in @moons {
     moon.seen_from(@view.site, start_of(@from / 60 + i)) returns _
       and seen == moon.seen_from(@view.site, start_of(@from / 60 + i))
@@ -146,8 +154,9 @@ pub fn Scan.new(take view: View, from: Time, until: Time) -> Scan {
   claim identical(result.view, view) and result.from == from and result.until == until
 
   count = until.ceil_div(60) - from / 60 + 1
+  suns = List.filled_by(count, i => sun.direction(view.site, start_of(from / 60 + i)))
   moons = List.filled_by(count, i => moon.seen_from(view.site, start_of(from / 60 + i)))
-  Scan { view, from, until, moons }
+  Scan { view, from, until, suns, moons }
 }
 
 // Returns the subject's windows, in order.
@@ -207,12 +216,14 @@ fn Scan.last_minute_allowed(self, subject: Subject, first: Minute) -> Minute {
 
 fn Scan.allows(self, subject: Subject, minute: Minute) -> Bool {
   proved require @follows(subject) and @from - 60 < minute * 60 < @until + 60
-  claim @view.shows(subject.coordinates, minute) returns _
+  claim @view.is_dark(minute) returns _
+    and @view.shows(subject.coordinates, minute) returns _
     and @view.moon_bars(subject, minute) returns _
   claim result == @view.allows(subject, minute)
 
   i = minute - @from / 60
   @sightings[i].is_shown
+    and @suns[i].altitude <= highest_sun
     and not (subject.limit is some(limit) and limit.bars(@moons[i], @moon_distances[i]))
 }
 

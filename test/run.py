@@ -1,6 +1,7 @@
 #!/usr/bin/env python3
 """Runs the built server on real sockets: the largest plan that it allows, a kill, a shutdown,
 its data folder, older builds' data, and more connections than it has room for."""
+import math
 import os
 import resource
 import socket
@@ -46,15 +47,37 @@ def running_server(*flags, **options):
         server.wait()
 
 
-def draw_outline(client, lowest):
-    points = (f"{i * 0.09:.15f},{lowest + i % 7:.15f}" for i in range(4000))
-    client.expect("HORIZON " + " ".join(points))
+def is_surely_dark(site, at):
+    """This is good to 5 degrees, so it asks for the sun to be 12 below the horizon."""
+    latitude, longitude = map(math.radians, site)
+    declination = -0.409 * math.cos(math.tau * (at.timetuple().tm_yday + 10) / 365)
+    from_midnight = math.tau * (at.timestamp() % 86400) / 86400 + longitude
+    sine = math.sin(latitude) * math.sin(declination)
+    sine -= math.cos(latitude) * math.cos(declination) * math.cos(from_midnight)
+    return sine < math.sin(math.radians(-12))
+
+
+def move_to_hardest_site(client):
+    """The server goes by the real clock, so it has to be dark there now. Limits take the most work
+    in moonlit darkness, so this looks for the most of that in the next day."""
+    hours = [datetime.now(timezone.utc) + timedelta(hours=n) for n in range(24)]
+
+    def work_at(site):
+        client.expect("SITE %d %d" % site)
+        dark = [at for at in hours if is_surely_dark(site, at)]
+        moonlit = [at for at in dark if float(client.ask(f"MOON {at.isoformat()}").split()[2]) > 0]
+        return len(moonlit), len(dark)
+
+    sites = [(north, east) for north in range(-90, 91, 30) for east in range(-180, 180, 30)]
+    usable = [site for site in sites if all(is_surely_dark(site, at) for at in hours[:2])]
+    client.expect("SITE %d %d" % max(usable, key=work_at))
 
 
 def load_largest_plan(client):
-    """Every target stays in view for the whole of the longest night, so every minute is checked."""
-    client.expect("SITE 51.48 0")
-    draw_outline(client, 10)
+    """No target is ever behind the outline, and the night is the longest that there can be."""
+    move_to_hardest_site(client)
+    points = (f"{i * 0.09:.15f},{-89 + i % 7:.15f}" for i in range(4000))
+    client.expect("HORIZON " + " ".join(points))
     for target in range(1000):
         client.expect(f"TARGET {target:064} {target * 0.36} 80")
         for band in range(10):
@@ -65,14 +88,7 @@ def load_largest_plan(client):
 
 
 def set_most_limits(client):
-    """At one of the poles the moon is up for most of the day, or all of it. Every step has to be
-    tried there, since no two limits are alike, and none bars a target."""
-    draw_outline(client, -89)
-    client.expect("SITE 90 0")
-    midway = datetime.now(timezone.utc) + timedelta(hours=12)
-    if float(client.ask(f"MOON {midway.isoformat()}").split()[2]) < 0:
-        client.expect("SITE -90 0")
-
+    """Every step has to be tried, since no two limits are alike, and none bars a target."""
     for band in range(100):
         steps = (f"{percent},{20 - band / 10:.1f}" for percent in range(10))
         client.expect(f"MOONLIMIT {band:064} " + " ".join(steps))
