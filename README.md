@@ -7,18 +7,20 @@ A TCP server that tells an astrophotographer's capture script what to shoot next
 There's no sign-in, so it listens only on 127.0.0.1. It goes by that machine's clock.
 
 ## Try it
-Paste this into bash, in another terminal. From this backyard in London, M81 never sets.
+Paste this into bash, in another terminal. Nothing is shot in daylight, so it borrows a backyard as far north as London, at the longitude where it's just past midnight. M81 never sets there. Send your own `SITE` afterward.
 
     exec 3<> /dev/tcp/127.0.0.1/7624
     say() { echo "$1" >&3; read -r reply <&3; echo "$reply"; }
-    dawn=$(python3 -c 'from datetime import *; print((datetime.now(timezone.utc) + timedelta(hours=8)).isoformat())')
+    show() { python3 -c "from datetime import *; now = datetime.now(timezone.utc); print($1)"; }
+    longitude=$(show '180 - (now.hour + 12) % 24 * 15')
+    end=$(show '(now + timedelta(hours=8)).isoformat()')
 
-    say 'SITE 51.48 -0.12'
+    say "SITE 51.48 $longitude"
     say 'HORIZON 0,15 90,25 170,20 170,55 185,55 185,20 270,30'  # a chimney from 170 to 185
     say 'TARGET M81 09:55:33.2 +69:03:55'
     say 'GOAL M81 Ha 300 24'
     say 'MOONLIMIT Ha 50,30'  # keep over 30 degrees from a moon that's at least half lit
-    say "OPEN $dawn"
+    say "OPEN $end"
     say 'NEXT'        # FOCUS M81 148.888333 69.065278 Ha
     say 'FOCUSED Ha'
     say 'NEXT'        # EXPOSE 1 M81 148.888333 69.065278 Ha 300, and the latest time to start
@@ -152,4 +154,4 @@ The server also checks each change as it runs: only a kept frame may change a to
 - **That `NEXT` goes by your saved plan, and saves what it chose.** Those random nights check this too.
 - **How ties are broken,** and that `start-by` is as late as it can be, on the same nights.
 - **Failures.** Confirmed totals and offers survive crashes, power failures and a bad disk, and `AGAIN` then repeats the offer. Pauses, corrections and moon limits survive a power failure. Scripts can't race each other, half a line isn't run, and a reply doesn't wait for later requests.
-- **The built server.** test/run.py tries the largest plan with and without moon limits, data from before there were limits and from before `AGAIN`, a full server, and that only its user can read the data.
+- **The built server.** test/run.py tries the largest plan with and without moon limits, data from before there were limits and from before `AGAIN`, a full server, the example above, and that only its user can read the data.

@@ -663,3 +663,20 @@ test "a frame has to be over by dawn, at the site that was last sent" {
   server.now = at("09T07:20:00")
   server.play([("KEPT 1", "OK"), ("NEXT", "DONE")])
 }
+
+// test/run.py runs the example itself, but only at the present hour.
+test "README.md's example is shot at any hour, even on the shortest night" {
+  day = times.parse("2027-{each("03", "06", "09", "12")}-21T00:00:00Z") else panic("it's valid")
+  var server = Server { now: day + each(0..24) * 3_600 + each(0, 3_599) }
+  server.play([
+    ("SITE 51.48 {180 - (server.now / 3_600 + 12) % 24 * 15}", "OK"),
+    ("HORIZON 0,15 90,25 170,20 170,55 185,55 185,20 270,30", "OK"),
+    ("TARGET M81 09:55:33.2 +69:03:55", "OK"),
+    ("GOAL M81 Ha 300 24", "OK"),
+    ("MOONLIMIT Ha 50,30", "OK"),
+    ("OPEN {times.format(server.now + 8 * 3_600)}", "OK"),
+    ("NEXT", "FOCUS {m81} Ha"),
+    ("FOCUSED Ha", "OK"),
+  ])
+  expect server.send("NEXT").starts_with("EXPOSE 1 {m81} Ha 300 ")
+}

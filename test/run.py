@@ -1,6 +1,7 @@
 #!/usr/bin/env python3
 """Runs the built server on real sockets: the largest plan that it allows, a kill, a shutdown,
-its data folder, older builds' data, and more connections than it has room for."""
+its data folder, older builds' data, README.md's example, and more connections than it has room
+for."""
 import math
 import os
 import resource
@@ -171,6 +172,15 @@ with running_server("--data", "cellar"):
     script.expect("AGAIN", "REPORT 1")
     script.expect("KEPT 1")
     assert script.listing("GOALS") == ["M81 L 300 9 1 0"]
+
+with running_server("--data", "example"):
+    readme = (Path(__file__).parents[1] / "README.md").read_text()
+    section = readme.split("## Try it\n")[1].split("\n## ")[0].replace("7624", str(PORT))
+    example = "\n".join(line for line in section.splitlines() if line.startswith("    "))
+    replies = subprocess.check_output(["bash", "-c", example], text=True, timeout=60).splitlines()
+    focus, expose = [reply for reply in replies if reply != "OK"]
+    assert focus == "FOCUS M81 148.888333 69.065278 Ha", replies
+    assert expose.startswith("EXPOSE 1 M81 148.888333 69.065278 Ha 300 "), replies
 
 
 def allow_few_files():
