@@ -680,3 +680,28 @@ test "README.md's example is shot at any hour, even on the shortest night" {
   ])
   expect server.send("NEXT").starts_with("EXPOSE 1 {m81} Ha 300 ")
 }
+
+// ## Clouds between nights
+
+const orion = "M42 83.822 -5.391"
+
+test "clouds that are reported after a night has run out pause the next one" {
+  var server = london(at("07T21:00:00"), [orion])
+  expect server.send("OPEN 2027-01-07T21:30:00Z") == "OK"
+  server.now = at("08T21:00:00")
+  server.play([
+    ("AGAIN", "ERR no_frame"),
+    ("NEXT", "DONE"),
+    ("CLOUDS", "OK"),
+    ("NEXT", "DONE"),
+    ("OPEN 2027-01-09T06:00:00Z", "OK"),
+    ("NEXT", "PAUSED"),
+    ("CLEAR", "OK"),
+    ("NEXT", "FOCUS {orion} Ha"),
+  ])
+}
+
+test "clouds can be reported before any night has been opened" {
+  var server = server_after(["CLEAR", "CLOUDS", "SITE 51.48 -0.12", "HORIZON 0,20"])
+  server.play([("NEXT", "ERR no_night"), ("OPEN 2027-01-08T06:00:00Z", "OK"), ("NEXT", "PAUSED")])
+}

@@ -415,3 +415,49 @@ test "whatever fails, a lost offer can be picked up, and no frame is spoiled" {
     expect send("after", "GOALS") == "OK 1\nPolaris L 600 2 1 0"
   })
 }
+
+const orion = "M42 83.822 -5.391"
+const open_tonight = "OPEN 2027-01-08T06:00:00Z"
+
+// Each step is a request and its reply.
+fn play(connection: Str, steps: [(Str, Str)]) {
+  for (line, reply) in steps { expect (line, send(connection, line)[..]) == (line, reply) }
+}
+
+fn set_up_orion() {
+  set_clock("2027-01-07T21:00:00Z")
+  for line in ["SITE 51.48 -0.12", "HORIZON 0,20", "TARGET {orion}", "GOAL M42 Ha 300 9"] {
+    expect send("owner", line) == "OK"
+  }
+}
+
+test "a pause for clouds outlasts CLOSE, a power failure and OPEN" {
+  with_server(() => {
+    set_up_orion()
+    play("before", [(open_tonight, "OK"), ("CLOUDS", "OK"), ("CLOSE", "OK")])
+    power_loss()
+    start([])
+    play("after", [
+      ("NEXT", "ERR no_night no night is open"),
+      (open_tonight, "OK"),
+      ("NEXT", "PAUSED"),
+      (open_tonight, "ERR night_open a night is already open"),
+      ("CLOSE", "OK"),
+      ("CLEAR", "OK"),
+      (open_tonight, "OK"),
+      ("NEXT", "FOCUS {orion} Ha"),
+    ])
+  })
+}
+
+test "clouds that are reported as the night is opened pause it, whichever comes first" {
+  with_server(() => {
+    set_up_orion()
+    replies = simulate(only: [], () => {
+      tasks.map_index(2, i => send("caller-{i}", if i == 0 { open_tonight } else { "CLOUDS" }))
+    })
+
+    expect replies == ["OK", "OK"]
+    expect send("script", "NEXT") == "PAUSED"
+  })
+}
