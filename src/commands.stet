@@ -57,11 +57,11 @@ pub fn run(edit state: State, command: Command, now: Time) -> Text {
     }
   }
 
-  // Only OPEN and CLOSE move the night's end. Within a night, only CLEAR ends a pause for clouds.
+  // Only OPEN and CLOSE move the night's end.
   claim if succeeds { state.night?.ends == promised.night_ends(old state, command) }
-  claim if succeeds and state.night is some(night) {
-    night.is_cloudy == promised.is_paused(old state, command)
-  }
+
+  // CLOUDS begins a pause, and only CLEAR ends it.
+  claim if succeeds { state.is_paused() == promised.is_paused(old state, command) }
 
   // REFOCUS takes the focus away, and FOCUSED brings it back.
   claim if succeeds and command is not :next and state.night is some(night) {

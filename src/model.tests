@@ -100,7 +100,7 @@ fn Model.set_limit(edit self, filter: Str) {
 
 fn Model.open_night(edit self) {
   @ends = @now + 1 + Sim.below(9_000)
-  (@filter, @is_focused, @is_cloudy) = ("", false, false)
+  (@filter, @is_focused) = ("", false)
   @tell("OPEN {times.format(@ends)}")
 }
 
@@ -325,6 +325,7 @@ test "two nights go as the model says, in either hemisphere, at any longitude an
       }
 
       model.tell("CLOSE")
+      if Sim.below(4) == 0 { model.set_cloudy(not model.is_cloudy) }
       model.now = dusk + 86_400
     }
 

@@ -11,7 +11,7 @@ import ./times { Time }
 pub spec fn is_accepted(before: State, command: Command, now: Time) -> Bool {
   unreported = if before.last_frame?.verdict is none { before.last_frame } else { none }
   match command {
-    :set_site(_) | :set_outline(_) => true
+    :set_site(_) | :set_outline(_) | :set_cloudy(_) => true
     :set_target(name, _) => before.targets.has(name) or before.targets.size() < 1_000
     :drop_target(name) => before.targets.has(name) and unreported?.goal.target != name
     :set_goal(key, _) =>
@@ -21,7 +21,7 @@ pub spec fn is_accepted(before: State, command: Command, now: Time) -> Bool {
     :open_night(ends) => before.site is not none
       and before.outline() is not none
       and (before.night?.ends else now) <= now < ends <= now + 86_400
-    :close_night | :set_cloudy(_) | :lose_focus => before.night is not none
+    :close_night | :lose_focus => before.night is not none
     :confirm_focus(named) => before.night?.filter == named
     :next => unreported is not none or (before.night is some(night) and night.ends <= now + 86_400)
     :again => unreported is not none
@@ -102,8 +102,7 @@ pub spec fn night_ends(before: State, command: Command) -> Time? {
 pub spec fn is_paused(before: State, command: Command) -> Bool {
   match command {
     :set_cloudy(sent) => sent
-    :open_night(_) => false
-    else => before.night?.is_cloudy == true
+    else => before.is_paused()
   }
 }
 

@@ -154,6 +154,8 @@ pub fn State.close_night(edit self) {
   @night = none
 }
 
+pub fn State.is_paused(self) -> Bool { @night?.is_cloudy == true }
+
 pub fn State.set_cloudy(edit self, is_cloudy: Bool) { @night_to_edit().is_cloudy = is_cloudy }
 
 pub fn State.lose_focus(edit self) { @night_to_edit().lose_focus() }
@@ -193,14 +195,16 @@ pub fn State.next(edit self, now: Time) -> Instruction {
     @night is some(night) and now < night.ends <= now + 86_400
   }
 
-  // It's in focus, under a clear sky, and over before the night is.
+  // It's in focus, and over before the night is.
   claim if succeeds and result is :expose(_, wish, start_by) {
     old @night is some(night)
       and night.filter == wish.goal.filter
       and night.is_focused
-      and not night.is_cloudy
       and start_by + wish.goal.seconds <= night.ends
   }
+
+  // The telescope isn't pointed at anything during clouds.
+  claim if succeeds and result is :expose(_, _, _) | :focus(_) { not (old self).is_paused() }
 
   // It's for a goal that needs it, and it's the frame that a report will count.
   claim if succeeds and result is :expose(id, wish, start_by) {
@@ -235,7 +239,7 @@ pub fn State.next(edit self, now: Time) -> Instruction {
   claim if succeeds {
     match result {
       :report(id) => old @last_frame is some(frame) and frame.id == id and frame.verdict is none
-      :paused => (old @night)?.is_cloudy == true
+      :paused => (old self).is_paused()
       :focus(wish) =>
         old @night is some(night) and not (night.is_focused and night.filter == wish.goal.filter)
       :wait(until) => @night is some(night)
@@ -254,7 +258,7 @@ pub fn State.next(edit self, now: Time) -> Instruction {
     result is :report(_)
   }
 
-  claim if succeeds and old @night is some(night) and night.is_cloudy and now < night.ends {
+  claim if succeeds and (old self).is_paused() and old @night is some(night) and now < night.ends {
     result is :report(_) | :paused
   }
 
@@ -273,7 +277,7 @@ pub fn State.next(edit self, now: Time) -> Instruction {
   claim if @night is some(night) and night.is_focused { @night == old @night }
 
   // Asking for work never changes a total, ends a pause or moves the night's end.
-  claim @night?.is_cloudy == (old @night)?.is_cloudy and @night?.ends == (old @night)?.ends
+  claim @is_paused() == (old self).is_paused() and @night?.ends == (old @night)?.ends
   claim identical(self, State { ..old self, night: @night, last_frame: @last_frame })
 
   // Only AGAIN repeats an offer, since the script may have taken the frame already.
@@ -354,7 +358,7 @@ spec fn State.may_offer(self, wish: Wish, now: Time, start_by: Time) -> Bool {
     and @night is some(night)
     and night.filter == wish.goal.filter
     and night.is_focused
-    and not night.is_cloudy
+    and not @is_paused()
     and now + 30 <= start_by
     and end <= night.ends <= now + 86_400
     and @site is some(site)
