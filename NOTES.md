@@ -17,10 +17,12 @@
 10. `AGAIN` never issues a new frame, and never changes a total, the focus or a pause.
 11. However often its offer is repeated, a frame counts once.
 12. I'm never offered an exposure with the sun above -6 degrees at any checked minute, whenever it starts up to `start-by`.
+13. After `CLOUDS`, I get no `EXPOSE` or `FOCUS` until I send `CLEAR`.
 
 ## Other rules
-- There's one telescope and one night, which every connection shares. A night, its focus and its clouds outlast a dropped connection and a restart. A script that has moved the filter wheel by itself should send `REFOCUS`.
-- Each night begins clear and out of focus, so clouds that are reported before `OPEN` don't count. A night that has run out needn't be closed before the next is opened.
+- There's one telescope and one night, which every connection shares. A night and its focus outlast a dropped connection and a restart. A script that has moved the filter wheel by itself should send `REFOCUS`.
+- Each night begins out of focus. A night that has run out needn't be closed before the next is opened.
+- A pause for clouds outlasts `OPEN`, `CLOSE`, the night's end and a restart, even if an older build saved it. During one, `NEXT` still gives `ERR no_night` without a night, and `DONE` once the night has run out.
 - The script opens the night and says when it ends, even in daylight. Every target is hidden while the sun's center is above -6 degrees from the site, without refraction. At exactly -6 it's dark. The sun is placed within 0.05 degrees from 2000 to 2100.
 - The server believes any reading of the clock that's within 24 hours of the night's end, or later, even one from before the night was opened.
 - One frame is out at a time. The script has to report it before it gets another.

@@ -52,7 +52,7 @@ A request is one line of words. Unless it says otherwise below, the reply is `OK
 | `KEPT frame`, `SPOILED frame` | Report a frame. It's safe to repeat the latest report. |
 | `FOCUSED filter` | Confirm focus, through the filter that was last asked for. |
 | `REFOCUS` | Pause for focusing, until the next `FOCUSED`. |
-| `CLOUDS`, `CLEAR` | Pause for clouds, and carry on. |
+| `CLOUDS`, `CLEAR` | Pause for clouds, and carry on, whether or not a night is open. Only `CLEAR` ends the pause, so it lasts into later nights. |
 | `CLOSE` | End the night early. |
 
 | `NEXT` replies | The script should |
@@ -114,14 +114,14 @@ These rules are proved of the server's decisions. [Where the proofs stop](#where
 - `EXPOSE`, `FOCUS` and `WAIT` are only given in the 24 hours before the night's end, and the search for work never covers more than that.
 
 **Pauses and focus**
-- `CLOUDS` begins a pause, and within a night only `CLEAR` ends it.
+- `CLOUDS` begins a pause, and only `CLEAR` ends it, whatever night is opened or closed. No `EXPOSE` or `FOCUS` is given during it.
 - `REFOCUS`, `OPEN` and asking for a filter each take the focus away. Only `FOCUSED`, for the filter that was last asked for, brings it back.
 
 **What `NEXT` says to do**
 - Of the unfinished goals that have room for a frame now, none disappears sooner than the one that `EXPOSE` or `FOCUS` names. A goal disappears when its target is hidden, it gets light or the moon bars it.
 - The script isn't told to wait past a time when a frame would fit, or to stop while one still would. A frame does fit at the time that `WAIT` gives.
 - The script gets `REPORT` whenever a frame is unreported, and never otherwise.
-- During clouds it gets only `REPORT` or `PAUSED`, until the night ends. It gets `PAUSED` at no other time.
+- During clouds it gets only `REPORT`, `PAUSED` or a refusal, until the night ends. It gets `PAUSED` at no other time.
 - It's told to focus only when that filter isn't in focus.
 - Each `EXPOSE` from `NEXT` has a new number. No other reply to `NEXT` issues a frame, and only `FOCUS` changes the filter or the focus.
 

@@ -59,7 +59,6 @@ test "a malformed request is told what's wrong" {
     ("KEPT 1", "no_frame"),
     ("NEXT", "no_night"),
     ("CLOSE", "no_night"),
-    ("CLOUDS", "no_night"),
     ("REFOCUS", "no_night"),
     ("FOCUSED L", "no_night"),
   )
@@ -236,7 +235,7 @@ test "a frame is reported once, and before the next is issued" {
   server.play([("KEPT 1", "ERR reported"), ("GOALS", "OK 1\nM42 L 60 9 1 0")])
 }
 
-test "totals and an unreported frame carry into the next night, but focus and clouds don't" {
+test "totals, clouds and an unreported frame carry into the next night, but focus doesn't" {
   var server = orion_night(["L 60 2"])
   server.focus_on("L")
   server.expect_frame(1)
@@ -244,6 +243,7 @@ test "totals and an unreported frame carry into the next night, but focus and cl
 
   server.now = at("08T21:00:00")
   server.play([("OPEN 2027-01-09T06:00:00Z", "OK"), ("NEXT", "REPORT 1"), ("KEPT 1", "OK")])
+  server.play([("NEXT", "PAUSED"), ("CLEAR", "OK")])
   server.focus_on("L")
   server.expect_frame(2)
   server.play([("KEPT 2", "OK"), ("NEXT", "DONE"), ("GOALS", "OK 1\nM42 L 60 2 2 0")])

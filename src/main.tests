@@ -3,6 +3,7 @@ import tasks
 import time
 import server/scenarios {
   checkpoint, close, move_clock, power_loss, send_sigterm, set_disk_fault, start, wait, write_bytes,
+  write_file,
 }
 
 with scenarios
@@ -459,5 +460,35 @@ test "clouds that are reported as the night is opened pause it, whichever comes 
 
     expect replies == ["OK", "OK"]
     expect send("script", "NEXT") == "PAUSED"
+  })
+}
+
+// The last build that kept clouds in the night saved this, with goals for M42 and Polaris. Its
+// night is open until 06:00 on 8 January, in focus, and paused after three spoiled frames of M42.
+const old_data = embed "old_data/"
+
+fn with_old_data(scenario: fn()) {
+  scenarios.run(main, autostart: false, settings: ["--port", "8090"], () => {
+    for (name, bytes) in old_data { write_file("data/{name}", bytes) }
+    set_clock("2027-01-07T21:00:00Z")
+    start([])
+    scenario()
+  })
+}
+
+test "a pause that an older build saved lasts until CLEAR, however its night ends" {
+  ending = each("it doesn't", "it's closed", "it runs out")
+  with_old_data(() => {
+    expect send("before", "NEXT") == "PAUSED"
+    if ending == "it's closed" { expect send("before", "CLOSE") == "OK" }
+    if ending == "it runs out" { move_clock(24h) }
+    if ending != "it doesn't" {
+      expect send("before", "OPEN {time.format(Clock.now() + 8h)}") == "OK"
+    }
+
+    power_loss()
+    start([])
+    play("after", [("NEXT", "PAUSED"), ("CLEAR", "OK")])
+    expect send("after", "NEXT").contains(" {orion} Ha")
   })
 }

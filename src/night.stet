@@ -1,4 +1,4 @@
-// One night at the telescope: when it ends, the weather, and the filter wheel.
+// One night at the telescope: when it ends, and the filter wheel.
 import server/store
 import ./names { Name }
 import ./refusal { Refusal }
@@ -8,16 +8,18 @@ const max_night_seconds = 24 * 60 * 60
 
 pub type Night {
   pub readonly ends: Time,
-  pub is_cloudy: Bool = false,
   pub readonly filter: Name? = none,  // The one that the script was last told to put in.
   pub readonly is_focused: Bool = false,
+
+  // Older builds saved a pause for clouds here. `State.is_paused` counts it, but nothing sets it.
+  pub has_old_pause: Bool = false,
 }
   // Only a confirmation brings focus, and it never carries over to another filter.
   claim every method except [confirm_focus] {
     if @is_focused { old @is_focused and @filter == old @filter }
   }
 
-pub Night is store.Row
+pub Night is store.Row { has_old_pause as "is_cloudy" }
 
 pub fn Night.open(now: Time, ends: Time) -> Night {
   claim succeeds == (now < ends <= now + 86_400)

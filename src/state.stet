@@ -26,6 +26,7 @@ pub type State {
   pub readonly goals: store.Table<GoalKey, Goal> = store.Table(max_rows: max_goals),
   pub readonly moon_limits: store.Table<Name, MoonLimit> = store.Table(max_rows: max_moon_limits),
   pub readonly night: Night? = none,
+  is_cloudy: Bool = false,
 
   // This outlasts its night, so that a frame can still be reported the morning after.
   pub readonly last_frame: Frame? = none,
@@ -146,17 +147,26 @@ pub fn State.set_moon_limit(edit self, filter: Name, limit: MoonLimit?) {
 pub fn State.open_night(edit self, now: Time, ends: Time) {
   if @site is none or not @outlines.has(outline_key) { fail Refusal.no_view }
   if @night is some(night) and not night.is_over(now) { fail Refusal.night_open }
-  @night = Night.open(now, ends)
+  @replace_night(Night.open(now, ends))
 }
 
 pub fn State.close_night(edit self) {
   if @night is none { fail Refusal.no_night }
-  @night = none
+  @replace_night(none)
 }
 
-pub fn State.is_paused(self) -> Bool { @night?.is_cloudy == true }
+// A pause that an older build saved in the night has to outlast it.
+fn State.replace_night(edit self, take night: Night?) {
+  @is_cloudy = @is_paused()
+  @night = night
+}
 
-pub fn State.set_cloudy(edit self, is_cloudy: Bool) { @night_to_edit().is_cloudy = is_cloudy }
+pub fn State.is_paused(self) -> Bool { @is_cloudy or @night?.has_old_pause == true }
+
+pub fn State.set_cloudy(edit self, is_cloudy: Bool) {
+  @is_cloudy = is_cloudy
+  if edit @night is some(night) { night.has_old_pause = false }
+}
 
 pub fn State.lose_focus(edit self) { @night_to_edit().lose_focus() }
 
@@ -286,7 +296,7 @@ pub fn State.next(edit self, now: Time) -> Instruction {
   night = @night else fail Refusal.no_night
   if night.is_too_far_off(now) { fail Refusal.clock }
   if night.is_over(now) { return :done }
-  if night.is_cloudy { return :paused }
+  if @is_paused() { return :paused }
 
   slot = planner.next_slot(@view(), @wishes(), now, night.ends, night.filter) else return :done
   prove every wish in @wishes() { wish.can_wait_for(slot.window, @view(), now, night.ends) }
@@ -341,7 +351,7 @@ pub fn State.again(self, now: Time) -> Instruction {
   report = Instruction.report(frame.id)
   offer = frame.offer else return report
   night = @night else return report
-  if night.is_too_far_off(now) or night.is_cloudy { return report }
+  if night.is_too_far_off(now) or @is_paused() { return report }
   if not night.is_focused_with(frame.goal.filter) { return report }
 
   goal = @goals.get(frame.goal) else panic("a goal isn't dropped while its frame is unreported")

@@ -1,0 +1,1 @@
+í–úÆiöªñ°Ï[§ßSIIYwCƒÔ:H©6àÌ]?aç
