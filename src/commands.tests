@@ -705,3 +705,29 @@ test "clouds can be reported before any night has been opened" {
   var server = server_after(["CLEAR", "CLOUDS", "SITE 51.48 -0.12", "HORIZON 0,20"])
   server.play([("NEXT", "ERR no_night"), ("OPEN 2027-01-08T06:00:00Z", "OK"), ("NEXT", "PAUSED")])
 }
+
+// ## A clock that falls back
+
+test "a clock that's over 300 seconds before OPEN gets no work, until a night is opened by it" {
+  var server = london(at("08T02:00:00"), [orion])
+  expect server.send("OPEN 2027-01-08T06:00:00Z") == "OK"
+  server.now = at("08T01:55:00")
+  expect server.send("NEXT") == "DONE"
+  server.now = at(each("08T01:54:59", "08T01:00:00"))
+  server.play([("OPEN 2027-01-08T06:00:00Z", "ERR night_open"), ("NEXT", "ERR clock")])
+  server.now = at("08T01:00:00")
+  server.play([("CLOSE", "OK"), ("OPEN 2027-01-08T06:00:00Z", "OK"), ("NEXT", "FOCUS {orion} Ha")])
+}
+
+test "a clock can't creep back in small steps" {
+  var server = after_first_offer()
+  server.now = at("07T20:56:00")
+  server.play([("KEPT 1", "OK"), ("NEXT", second_offer)])
+  server.now = at("07T20:52:00")
+  server.play([
+    ("AGAIN", "REPORT 2"),
+    ("NEXT", "REPORT 2"),
+    ("KEPT 2", "OK"),
+    ("NEXT", "ERR clock"),
+  ])
+}

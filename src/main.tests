@@ -161,8 +161,7 @@ test "nothing is planned while the clock is too early for the night, and then th
     power_loss()
     set_clock(wrong_time)
     start([])
-    expect send("after", "NEXT")
-      == "ERR clock the clock has been set back since the night was opened"
+    expect send("after", "NEXT") == clock_refusal
 
     set_clock("2027-01-07T21:00:00Z")
     expect is_frame(send("after", "NEXT"), 1)
@@ -490,5 +489,42 @@ test "a pause that an older build saved lasts until CLEAR, however its night end
     start([])
     play("after", [("NEXT", "PAUSED"), ("CLEAR", "OK")])
     expect send("after", "NEXT").contains(" {orion} Ha")
+  })
+}
+
+const clock_refusal = "ERR clock the clock has been set back since the night was opened"
+
+// M42 goes behind the outline just after 01:39.
+test "a clock that falls back behind the last frame gets no work, even after a power failure" {
+  offer = "EXPOSE 1 {orion} Ha 300 2027-01-08T01:34:00Z"
+  with_server(() => {
+    set_up_orion()
+    play("before", [(open_tonight, "OK"), ("NEXT", "FOCUS {orion} Ha"), ("FOCUSED Ha", "OK")])
+    for (clock, line, reply) in [
+      ("01:30:00", "NEXT", offer[..]),
+      ("01:24:59", "AGAIN", "REPORT 1"),
+      ("01:25:00", "AGAIN", offer[..]),
+      ("01:35:00", "KEPT 1", "OK"),
+      ("02:00:00", "NEXT", "DONE"),
+    ] {
+      set_clock("2027-01-08T{clock}Z")
+      expect send("before", line) == reply
+    }
+
+    power_loss()
+    set_clock("2027-01-08T01:00:00Z")
+    start([])
+    expect send("after", "NEXT") == clock_refusal
+  })
+}
+
+test "a night that an older build saved has no clock reading until its next frame" {
+  with_old_data(() => {
+    set_clock("2027-01-07T12:00:00Z")
+    play("script", [("CLEAR", "OK"), ("NEXT", "WAIT 2027-01-07T16:49:00Z")])
+    set_clock("2027-01-07T21:00:00Z")
+    expect send("script", "NEXT").starts_with("EXPOSE 4 ")
+    set_clock("2027-01-07T20:54:59Z")
+    play("script", [("KEPT 4", "OK"), ("NEXT", clock_refusal)])
   })
 }
