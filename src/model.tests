@@ -5,6 +5,7 @@ import sim
 import ./backyard { at }
 import ./commands
 import ./protocol
+import ./refusal { Refusal }
 import ./sky { Coordinates, Direction, Site }
 import ./state { State }
 import ./times { Time }
@@ -27,6 +28,7 @@ type Model {
   server: State = State.new(),
   now: Time,
   ends: Time = 0,
+  readings: List<Int> = [],  // When this night was opened, and when each of its frames was issued.
 
   // These angles are in whole degrees.
   home: (Int, Int),  // Corrections to the site stay near here.
@@ -45,6 +47,10 @@ type Model {
 }
 
 fn Model.send(edit self, line: Str) -> Text {
+  @respond(line) catch refusal { "ERR {refusal.word()}" }
+}
+
+fn Model.respond(edit self, line: Str) -> Text fails Refusal {
   match protocol.parse(line) {
     :query(query) => commands.answer(@server, query)
     :command(command) => commands.run(edit @server, command, @now)
@@ -101,7 +107,15 @@ fn Model.set_limit(edit self, filter: Str) {
 fn Model.open_night(edit self) {
   @ends = @now + 1 + Sim.below(9_000)
   (@filter, @is_focused) = ("", false)
+  @readings = [@now]
   @tell("OPEN {times.format(@ends)}")
+}
+
+fn Model.is_clock_slow(self) -> Bool { @readings.any(reading => @now < reading - 300) }
+
+// It's often just within the 300 seconds of one of the readings, or just outside them.
+fn Model.set_clock_back(edit self) {
+  @now = sim.one_of(@readings) - [300, 301, Sim.below(600), Sim.below(7_200)][Sim.below(4)]
 }
 
 fn Model.place(self) -> Site {
@@ -188,6 +202,12 @@ fn Model.idle_reply(self) -> Text {
 
 fn Model.ask_for_work(edit self) {
   reply = @send("NEXT")
+  if @is_clock_slow() {
+    expect reply == "ERR clock"
+    @now += Sim.below(3_600)
+    return
+  }
+
   if @now >= @ends or @is_cloudy {
     expect reply == if @now >= @ends { "DONE" } else { "PAUSED" }
     return
@@ -210,6 +230,7 @@ fn Model.ask_for_work(edit self) {
   }
 
   @frames += 1
+  @readings.push(@now)
   start_by = @lasts_until(goal, @now) - goal.seconds
   expect reply == "EXPOSE {@frames} {target} {goal.filter} {goal.seconds} {times.format(start_by)}"
   if @loses_offers { @ask_again(index, reply, start_by) }
@@ -222,7 +243,7 @@ fn Model.ask_again(edit self, index: Int, offer: Str, start_by: Int) {
   star = @goals[index].star
   offered_at = @stars[star]
   for _ in 0..3 {
-    match Sim.below(10) {
+    match Sim.below(11) {
       0 => @now = start_by - 30 + Sim.below(2)
       1 => @now += Sim.below(1_200) - 600
       2 => @draw_outline()
@@ -235,11 +256,13 @@ fn Model.ask_again(edit self, index: Int, offer: Str, start_by: Int) {
         @is_focused = not @is_focused
         @tell(if @is_focused { "FOCUSED {@filter}" } else { "REFOCUS" })
       }
+      9 => @set_clock_back()
       else => {}
     }
 
     goal = copy @goals[index]
     still_holds = start_by - @now >= 30
+      and not @is_clock_slow()
       and @is_focused
       and not @is_cloudy
       and goal.kept < goal.wanted
@@ -355,5 +378,22 @@ test "a night goes as the model says when dusk or dawn comes within the hour" {
     model.loses_offers = Sim.below(2) == 0
     model.open_night()
     for _ in 0..16 { model.take_step() }
+  })
+}
+
+test "a night goes as the model says when the clock keeps falling back" {
+  simulate(() => {
+    var model = random_backyard()
+    model.open_night()
+    for _ in 0..24 {
+      match Sim.below(8) {
+        0 | 1 => model.set_clock_back()
+        2 => {
+          model.tell("CLOSE")
+          model.open_night()
+        }
+        else => model.ask_for_work()
+      }
+    }
   })
 }
