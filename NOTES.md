@@ -24,10 +24,10 @@
 - Each night begins out of focus. A night that has run out needn't be closed before the next is opened.
 - A pause for clouds outlasts `OPEN`, `CLOSE`, the night's end and a restart, even if an older build saved it. During one, `NEXT` still gives `ERR no_night` without a night, and `DONE` once the night has run out.
 - The script opens the night and says when it ends, even in daylight. Every target is hidden while the sun's center is above -6 degrees from the site, without refraction. At exactly -6 it's dark. The sun is placed within 0.05 degrees from 2000 to 2100.
-- The server believes any reading of the clock that's within 24 hours of the night's end, or later, even one from before the night was opened.
+- The server doubts the clock while it's over 24 hours before the night's end, or over 300 seconds before the highest reading at which this night was opened or `NEXT` issued a frame in it. `NEXT` then gives `ERR clock`, unless a frame is unreported. Readings are whole seconds. The highest outlasts a restart, and each accepted `OPEN` starts afresh. A night that an older build saved has no reading until its next frame.
 - One frame is out at a time. The script has to report it before it gets another.
 - `AGAIN` repeats the unreported frame's `EXPOSE` line word for word, to any connection and after a restart, while 30 seconds are left to `start-by`. After that it gives `REPORT`, as it does for a frame that was offered before there was an `AGAIN`. With no unreported frame it gives `ERR no_frame`, whether or not a night is open.
-- A repeated offer is an exposure like any other, so `AGAIN` also gives `REPORT` during a pause, out of focus, once the frame's night is closed, while the clock is over 24 hours before the night's end, for a finished goal, for a target whose coordinates have changed, and if the frame would now be hidden or barred at a checked minute from now to its latest end.
+- A repeated offer is an exposure like any other, so `AGAIN` also gives `REPORT` during a pause, out of focus, once the frame's night is closed, while the clock is in doubt, for a finished goal, for a target whose coordinates have changed, and if the frame would now be hidden or barred at a checked minute from now to its latest end.
 - A `REPORT` from `AGAIN` doesn't withdraw the offer. If the pause ends or the correction is undone in time, `AGAIN` repeats it.
 - An unreported frame outlasts its night, and its target can't be dropped until it's reported.
 - A report is taken at the script's word, even if it comes too soon for the exposure to have finished. It can't be changed, so to replace a frame that you reject later, raise the goal's count.

@@ -63,13 +63,13 @@ A request is one line of words. Unless it says otherwise below, the reply is `OK
 | `PAUSED` | Send `CLEAR` once the clouds have gone. |
 | `REPORT frame` | Report that frame first. If it has lost the offer, or never saw it, send `AGAIN`. |
 | `DONE` | Stop. No frame that's still wanted fits in what's left of the night. |
+| `ERR clock` | Ask again once the clock is right. See [A wrong clock](#a-wrong-clock). |
 
 - **Angles** are decimal degrees, or `degrees:minutes:seconds`. A right ascension with colons is in hours, but **one without is in degrees**. Replies use decimal degrees.
 - **Times** are RFC 3339, such as `2027-01-08T06:00:00Z` or `2027-01-08T07:00:00+01:00`. Replies use UTC.
 - **The checked minutes** are the clock's whole minutes, from the one at or before the offer to the one at or after the exposure's latest end. Between two of them a target can climb a quarter of a degree, and its azimuth can change by more, the higher it is. So draw a thin mast a little too tall, and at least a degree wide, which is enough up to an altitude of 75.
 - **Daylight hides every target,** whenever the sun's center is above -6 degrees from your site, without refraction. So a night can be opened early, or end late: the script waits for dusk, and its last frame is over by dawn.
 - **A refusal** is `ERR`, a word from src/refusal.stet and an explanation, and changes nothing. The server closes the connection after `ERR unknown` (not a command), `ERR long` (a line over 256 KB), `ERR busy` (no room for the connection) and `ERR down` (the change may or may not have been saved).
-- **If the clock is set back** to over 24 hours before the night's end, `NEXT` gives `ERR clock` in place of new work. Ask again once the clock is right. If it was wrong when the night was opened, send `CLOSE` and `OPEN`.
 - **There's room** for 1,000 targets, 10,000 goals, 4,000 points in the outline, and moon limits of ten steps for 100 filters. With all of those, `NEXT` takes about a second.
 
 ## Picking up a lost offer
@@ -85,9 +85,19 @@ The server can't tell whether a frame was taken, so have the script save each fr
 
 `AGAIN` gives `REPORT` with fewer than 30 seconds left to `start-by`, counted as for `NEXT`, and for a frame that was offered by a build without `AGAIN`. It also gives `REPORT` if the frame shouldn't be taken any more:
 - You're paused by `CLOUDS` or `REFOCUS`. A script that knows this can leave the frame unreported, and send `AGAIN` after `CLEAR` or `FOCUSED`.
-- The frame's night has been closed, or the clock is over 24 hours before its end.
+- The frame's night has been closed, or [the clock has been set back](#a-wrong-clock).
 - You've changed its target's coordinates, or lowered its goal so that it's finished.
 - By the present site, outline and moon limit, it's hidden, in daylight or barred at a checked minute from now to its latest end.
+
+## A wrong clock
+Each night remembers the highest reading of the clock at which it was opened or `NEXT` issued a frame, even through a restart. While the clock is over 300 seconds before that, or over 24 hours before the night's end, `NEXT` gives `ERR clock` in place of new work, and `AGAIN` gives `REPORT`. Put the clock right, and ask again. If it was the earlier reading that was wrong, send `CLOSE` and `OPEN`, which starts afresh.
+
+**These wrong clocks go unnoticed,** and can point the telescope at your roof or the sun:
+- One that's fast, or jumps forward.
+- One that was already slow when the night was opened.
+- One that falls back to no more than 300 seconds before that highest reading. After hours of `WAIT` or `PAUSED`, it could be hours slow.
+- One that fell back further, but has since run on to within those 300 seconds. So `ERR clock` can stop by itself while the clock is still slow.
+- One that falls back in a night that an older build saved, until that night's next frame is issued.
 
 ## Moon limits
 While the moon's altitude is above 0, even behind your roof, each step applies if the moon is at least that percent lit. It bars a target that's that many degrees from the moon, or fewer, so 180 bars the whole sky. A frame is offered only if its goal is barred at none of its checked minutes, so the script may have to wait for moonset.
@@ -111,7 +121,7 @@ These rules are proved of the server's decisions. [Where the proofs stop](#where
 - An exposure is offered only if its filter's saved moon limit bars it at no checked minute, whenever it starts up to `start-by`. That goes by the moon's computed place and percent. While a step of 180 degrees applies, it bars every target.
 - `start-by` is at least 30 seconds from the start of the second in which the server took up the request.
 - An exposure is offered only through the filter that's in focus, never during a pause, never for a finished goal, and it's over by the end of the night.
-- `EXPOSE`, `FOCUS` and `WAIT` are only given in the 24 hours before the night's end, and the search for work never covers more than that.
+- `EXPOSE`, `FOCUS` and `WAIT` are only given in the 24 hours before the night's end, and the search for work never covers more than that. Nor are they given over 300 seconds before the night's highest reading of the clock. `OPEN` sets that reading, each new frame raises it to the clock's if that's higher, and nothing else in the night changes it.
 
 **Pauses and focus**
 - `CLOUDS` begins a pause, and only `CLEAR` ends it, whatever night is opened or closed. No `EXPOSE` or `FOCUS` is given during it.
@@ -142,7 +152,7 @@ The server also checks each change as it runs: only a kept frame may change a to
 - The rules about `NEXT` are proved of the code that chooses what to do, and the reply is proved to be its choice. But it's only tested that this code is handed your saved plan and night, and that the frame or filter that it chooses is then saved.
 - The proofs don't cover reading a request, or wording and sending a reply. Nor do they cover what `GOALS`, `TARGETS`, `MOONLIMITS` and `MOON` show.
 - They take the astronomy as given: a target's direction, the sun's, the moon's direction and percent, and the angle from the moon to a target. They also take as given what "dark", "in view" and "barred" mean, which `View.is_dark`, `View.shows` and `View.moon_bars` define in src/view.stet.
-- They trust the machine's clock, and say nothing about the sky between two checked minutes.
+- They trust any reading of the clock that passes those two checks, and say nothing about the sky between two checked minutes.
 - They trust Stet's storage library to save each change, and to make one at a time.
 - They don't rule out an internal error (a panic), which would end that connection and save nothing from that request.
 
@@ -150,8 +160,8 @@ The server also checks each change as it runs: only a kept frame may change a to
 - **The astronomy.** It's compared with published examples, and agrees with a second method to a second of arc, at random places and times from 1970 to 2106. Both allow for precession, but not nutation, aberration or refraction.
 - **The sun.** It's compared with a published example and three eclipses, and agrees with a second method to 0.02 degrees, at random places and times from 1970 to 2106.
 - **The moon.** It's compared with published examples and three eclipses. At random places and times from 1970 to 2106, it agrees with a second method to a tenth of a degree, and its percent to a tenth of a point before rounding. That `MOON` gives the figures that limits go by is only tested too.
-- **Parsing and wording.** Generated requests are read back, with angles of either sign. Random nights, in both hemispheres, through dusk and dawn, under every phase of the moon and with corrections along the way, are compared with a slow model, word for word. So are nights on which the script loses every offer.
+- **Parsing and wording.** Generated requests are read back, with angles of either sign. Random nights, in both hemispheres, through dusk and dawn, under every phase of the moon, and with corrections and slow clocks along the way, are compared with a slow model, word for word. So are nights on which the script loses every offer.
 - **That `NEXT` goes by your saved plan, and saves what it chose.** Those random nights check this too.
 - **How ties are broken,** and that `start-by` is as late as it can be, on the same nights.
-- **Failures.** Confirmed totals and offers survive crashes, power failures and a bad disk, and `AGAIN` then repeats the offer. Pauses, corrections and moon limits survive a power failure. Scripts can't race each other, half a line isn't run, and a reply doesn't wait for later requests.
+- **Failures.** Confirmed totals and offers survive crashes, power failures and a bad disk, and `AGAIN` then repeats the offer. Pauses, corrections, moon limits and the clock's highest reading survive a power failure. Scripts can't race each other, half a line isn't run, and a reply doesn't wait for later requests.
 - **The built server.** test/run.py tries the largest plan with and without moon limits, data from before there were limits and from before `AGAIN`, a full server, the example above, and that only its user can read the data.

@@ -60,6 +60,11 @@ pub fn run(edit state: State, command: Command, now: Time) -> Text {
   // Only OPEN and CLOSE move the night's end.
   claim if succeeds { state.night?.ends == promised.night_ends(old state, command) }
 
+  // Each OPEN starts the check on the clock afresh.
+  claim if succeeds and command is not :next {
+    state.night?.highest_reading == promised.highest_reading(old state, command, now)
+  }
+
   // CLOUDS begins a pause, and only CLEAR ends it.
   claim if succeeds { state.is_paused() == promised.is_paused(old state, command) }
 

@@ -183,7 +183,12 @@ test "a clock that's over a day from the night's end holds up only new work" {
   server.now = at("07T05:59:59")
   server.play([("NEXT", "REPORT 1"), ("KEPT 1", "OK"), ("NEXT", "ERR clock")])
   server.now = at("07T06:00:00")
+  server.play([("CLOSE", "OK"), ("OPEN 2027-01-08T06:00:00Z", "OK")])
   expect server.send("NEXT") == "WAIT 2027-01-07T20:44:00Z"
+
+  // This is well within 300 seconds of the OPEN.
+  server.now = at("07T05:59:59")
+  expect server.send("NEXT") == "ERR clock"
 }
 
 test "a night that was opened by a fast clock can be closed and opened again" {
@@ -609,13 +614,28 @@ test "an offer isn't repeated once its night is closed, even in another night" {
   ])
 }
 
-// At 18:00, M42 is still behind the outline.
-test "a clock that's set back gets the offer only if the frame could start then too" {
-  (clock, reply) =
-    each(("07T20:30:00", first_offer), ("07T18:00:00", "REPORT 1"), ("01T21:00:00", "REPORT 1"))
+test "a clock that's set back over 300 seconds doesn't get the offer" {
+  (clock, reply) = each(
+    ("07T20:55:00", first_offer),
+    ("07T20:30:00", "REPORT 1"),
+    ("07T18:00:00", "REPORT 1"),
+    ("01T21:00:00", "REPORT 1"),
+  )
   var server = after_first_offer()
   server.now = at(clock)
   expect server.send("AGAIN") == reply
+}
+
+// M42 comes out from behind the chimney at 22:45.
+test "a clock that's set back a little gets the offer only if the frame could start then too" {
+  var server = orion_night(["L 300 9"])
+  server.now = at("07T22:46:00")
+  server.focus_on("L")
+  offer = server.send("NEXT")
+  server.now = at("07T22:45:00")
+  expect server.send("AGAIN") == offer
+  server.now = at("07T22:44:59")
+  expect server.send("AGAIN") == "REPORT 1"
 }
 
 // ## The sun

@@ -5,11 +5,16 @@ import ./refusal { Refusal }
 import ./times { Time }
 
 const max_night_seconds = 24 * 60 * 60
+const max_clock_fall_seconds = 300
 
 pub type Night {
   pub readonly ends: Time,
   pub readonly filter: Name? = none,  // The one that the script was last told to put in.
   pub readonly is_focused: Bool = false,
+
+  // The highest reading of the clock at which it was opened or a frame was issued. Older builds
+  // didn't save this.
+  pub readonly highest_reading: Time? = none,
 
   // Older builds saved a pause for clouds here. `State.is_paused` counts it, but nothing sets it.
   pub has_old_pause: Bool = false,
@@ -26,13 +31,21 @@ pub fn Night.open(now: Time, ends: Time) -> Night {
   claim if succeeds { result.ends == ends and not result.is_focused }
 
   if not (now < ends <= now + max_night_seconds) { fail Refusal.bad_end }
-  Night { ends }
+  Night { ends, highest_reading: now }
 }
 
 pub fn Night.is_over(self, now: Time) -> Bool { now >= @ends }
 
-// No night is this long when it's opened, so the clock is wrong now or was wrong then.
-pub fn Night.is_too_far_off(self, now: Time) -> Bool { @ends - now > max_night_seconds }
+// The clock is wrong now, or was wrong earlier in the night. No night is over a day long when it's
+// opened, which is all there is to go by if it has no reading.
+pub fn Night.doubts_clock(self, now: Time) -> Bool {
+  @ends - now > max_night_seconds
+    or (@highest_reading is some(reading) and reading - now > max_clock_fall_seconds)
+}
+
+pub fn Night.note_reading(edit self, now: Time) {
+  @highest_reading = max(@highest_reading else now, now)
+}
 
 pub fn Night.is_focused_with(self, filter: Name) -> Bool { @is_focused and @filter == filter }
 

@@ -23,7 +23,10 @@ pub spec fn is_accepted(before: State, command: Command, now: Time) -> Bool {
       and (before.night?.ends else now) <= now < ends <= now + 86_400
     :close_night | :lose_focus => before.night is not none
     :confirm_focus(named) => before.night?.filter == named
-    :next => unreported is not none or (before.night is some(night) and night.ends <= now + 86_400)
+    :next => unreported is not none
+      or (before.night is some(night)
+        and night.ends <= now + 86_400
+        and (night.highest_reading else now) <= now + 300)
     :again => unreported is not none
     :report(id, verdict) => before.last_frame is some(frame)
       and frame.id == id
@@ -96,6 +99,15 @@ pub spec fn night_ends(before: State, command: Command) -> Time? {
     :open_night(sent) => sent
     :close_night => none
     else => before.night?.ends
+  }
+}
+
+// This leaves out NEXT, whose own claims say how a frame raises it.
+pub spec fn highest_reading(before: State, command: Command, now: Time) -> Time? {
+  match command {
+    :open_night(_) => now
+    :close_night => none
+    else => before.night?.highest_reading
   }
 }
 

@@ -202,7 +202,16 @@ pub fn State.next(edit self, now: Time) -> Instruction {
 
   // Nothing is planned for a time that can't be part of this night.
   claim if succeeds and result is :expose(_, _, _) | :focus(_) | :wait(_) {
-    @night is some(night) and now < night.ends <= now + 86_400
+    old @night is some(night)
+      and now < night.ends <= now + 86_400
+      and (night.highest_reading else now) <= now + 300
+  }
+
+  // Issuing a frame can raise the night's highest reading of the clock, and nothing lowers it.
+  claim if succeeds and result is :expose(_, _, _) {
+    @night?.highest_reading == max((old @night)?.highest_reading else now, now)
+  } else {
+    @night?.highest_reading == (old @night)?.highest_reading
   }
 
   // It's in focus, and over before the night is.
@@ -275,7 +284,9 @@ pub fn State.next(edit self, now: Time) -> Instruction {
   // No frame is issued, and no filter asked for, without telling the script. Each number is new.
   claim if succeeds {
     match result {
-      :expose(id, _, _) => id == ((old @last_frame)?.id else 0) + 1 and @night == old @night
+      :expose(id, _, _) => id == ((old @last_frame)?.id else 0) + 1
+        and @night?.filter == (old @night)?.filter
+        and @night?.is_focused == (old @night)?.is_focused
       :focus(_) => @last_frame == old @last_frame
       else => identical(self, old self)
     }
@@ -284,7 +295,9 @@ pub fn State.next(edit self, now: Time) -> Instruction {
   // It may issue a frame, but it gives no verdict and brings no focus.
   claim if succeeds { frames_are_in_order(old self, self) }
   claim @last_frame == old @last_frame or @unreported_frame() is not none
-  claim if @night is some(night) and night.is_focused { @night == old @night }
+  claim if @night is some(night) and night.is_focused {
+    old @night is some(before) and before.is_focused and before.filter == night.filter
+  }
 
   // Asking for work never changes a total, ends a pause or moves the night's end.
   claim @is_paused() == (old self).is_paused() and @night?.ends == (old @night)?.ends
@@ -294,7 +307,7 @@ pub fn State.next(edit self, now: Time) -> Instruction {
   if @unreported_frame() is some(frame) { return :report(frame.id) }
 
   night = @night else fail Refusal.no_night
-  if night.is_too_far_off(now) { fail Refusal.clock }
+  if night.doubts_clock(now) { fail Refusal.clock }
   if night.is_over(now) { return :done }
   if @is_paused() { return :paused }
 
@@ -321,6 +334,7 @@ pub fn State.next(edit self, now: Time) -> Instruction {
   start_by = slot.window.until - goal.seconds
   offer = Offer { coordinates: slot.wish.subject.coordinates, start_by }
   @last_frame = Frame { id, goal, offer }
+  @night_to_edit().note_reading(now)
   :expose(id, slot.wish, start_by)
 }
 
@@ -351,7 +365,7 @@ pub fn State.again(self, now: Time) -> Instruction {
   report = Instruction.report(frame.id)
   offer = frame.offer else return report
   night = @night else return report
-  if night.is_too_far_off(now) or @is_paused() { return report }
+  if night.doubts_clock(now) or @is_paused() { return report }
   if not night.is_focused_with(frame.goal.filter) { return report }
 
   goal = @goals.get(frame.goal) else panic("a goal isn't dropped while its frame is unreported")
@@ -371,6 +385,7 @@ spec fn State.may_offer(self, wish: Wish, now: Time, start_by: Time) -> Bool {
     and not @is_paused()
     and now + 30 <= start_by
     and end <= night.ends <= now + 86_400
+    and (night.highest_reading else now) <= now + 300
     and @site is some(site)
     and @outline() is some(outline)
     and View { site, outline }.allows_throughout(wish.subject, now, end)
