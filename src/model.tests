@@ -24,6 +24,8 @@ data ModelGoal {
   spoiled: Int = 0,
 }
 
+data ModelReport { star: Size, is_kept: Bool, at: Int }
+
 type Model {
   server: State = State.new(),
   now: Time,
@@ -43,7 +45,9 @@ type Model {
   is_focused: Bool = false,
   is_cloudy: Bool = false,
   frames: Int = 0,
+  reports: List<ModelReport> = [],
   loses_offers: Bool = false,
+  spoils_most: Bool = false,
 }
 
 fn Model.send(edit self, line: Str) -> Text {
@@ -75,6 +79,7 @@ fn Model.describe(self, star: Size) -> Text { "{names[star]} {@stars[star].0} {@
 // Whatever the star had before, it starts again with two goals and no frames.
 fn Model.add_star(edit self, star: Size) {
   @set_star(star)
+  @reports.retain(report => report.star != star)
   for offset, filter in ["Ha", "L"] {
     @goals[2 * star + offset] = ModelGoal { star, filter, seconds: 1 + Sim.below(600), wanted: 0 }
     @set_goal(2 * star + offset)
@@ -173,6 +178,12 @@ fn Model.fits(self, goal: ModelGoal, from: Int) -> Bool {
   goal.kept < goal.wanted and from + 30 + goal.seconds <= @lasts_until(goal, from)
 }
 
+// Its last three frames were spoiled, and the latest was reported under 30 minutes ago.
+fn Model.is_set_back(self, star: Size) -> Bool {
+  [.., first, second, third] = @reports.filter(report => report.star == star) else return false
+  not (first.is_kept or second.is_kept or third.is_kept) and @now < third.at + 1_800
+}
+
 // Returns the position of the goal to shoot now.
 fn Model.choice(self) -> Int? {
   List
@@ -180,6 +191,7 @@ fn Model.choice(self) -> Int? {
     .filter(i => @fits(@goals[i], @now))
     .min_by(
       i => (
+        @is_set_back(@goals[i].star),
         @lasts_until(@goals[i], @now),
         -@largest_degrees(@goals[i].filter),
         @goals[i].filter != @filter,
@@ -280,7 +292,8 @@ fn Model.set_cloudy(edit self, is_cloudy: Bool) {
 
 fn Model.report(edit self, index: Int) {
   expect @send("NEXT") == "REPORT {@frames}"
-  is_kept = Sim.below(3) > 0
+  is_kept = if @spoils_most { Sim.below(8) == 7 } else { Sim.below(3) > 0 }
+  @reports.push(ModelReport { star: @goals[index].star, is_kept, at: @now })
   for _ in 0..=Sim.below(2) {
     @tell("{if is_kept { "KEPT" } else { "SPOILED" }} {@frames}")
   }
@@ -394,6 +407,28 @@ test "a night goes as the model says when the clock keeps falling back" {
         }
         else => model.ask_for_work()
       }
+    }
+  })
+}
+
+test "two nights go as the model says when most frames spoil" {
+  simulate(() => {
+    var model = random_backyard()
+    model.spoils_most = true
+    model.loses_offers = Sim.below(4) == 3
+    for _ in 0..2 {
+      model.open_night()
+      for _ in 0..16 {
+        // The clock often goes to the last second of a setback, or to the one after.
+        if Sim.below(6) == 5 and model.reports.last() is some(report) {
+          model.now = report.at + 1_799 + Sim.below(2)
+        }
+
+        model.take_step()
+      }
+
+      model.expect_totals()
+      model.tell("CLOSE")
     }
   })
 }
