@@ -9,7 +9,7 @@
 2. Only the frames that I keep count toward a goal, and each counts once.
 3. After a filter change, I get no exposure until I've confirmed focus.
 4. I get no exposure while I'm paused, none that runs past the end of the night, and none for a goal that's finished.
-5. Of the goals that I could shoot now, I get the one that disappears first, and I'm not left idle while there is one. A goal disappears when its target is hidden or the moon bars it, whichever is first.
+5. Of the goals that I could shoot now, I get the one that disappears first, and I'm not left idle while there is one. A goal disappears when its target is hidden or the moon bars it, whichever is first. Targets that are set back come after all the others, and in the same order among themselves.
 6. A total that the server has confirmed is still there the next night, even after a crash.
 7. The server goes by the site, outline, targets, goals and moon limits that I last sent, and correcting them never ends a pause.
 8. I'm never offered an exposure that my moon limit bars at any checked minute, whenever it starts up to `start-by`.
@@ -18,6 +18,7 @@
 11. However often its offer is repeated, a frame counts once.
 12. I'm never offered an exposure with the sun above -6 degrees at any checked minute, whenever it starts up to `start-by`.
 13. After `CLOUDS`, I get no `EXPOSE` or `FOCUS` until I send `CLEAR`.
+14. A setback never changes a total, or leaves me idle while a frame would fit.
 
 ## Other rules
 - There's one telescope and one night, which every connection shares. A night and its focus outlast a dropped connection and a restart. A script that has moved the filter wheel by itself should send `REFOCUS`.
@@ -31,6 +32,8 @@
 - A `REPORT` from `AGAIN` doesn't withdraw the offer. If the pause ends or the correction is undone in time, `AGAIN` repeats it.
 - An unreported frame outlasts its night, and its target can't be dropped until it's reported.
 - A report is taken at the script's word, even if it comes too soon for the exposure to have finished. It can't be changed, so to replace a frame that you reject later, raise the goal's count.
+- Each target has a count of its spoiled frames since its last kept one, across goals, nights and restarts. A frame's first report, if it's `SPOILED` and brings that to three or more, sets the target back. Only a kept frame or `DROP` clears the count, and either ends the setback. Frames that an older build counted as spoiled aren't in it.
+- A setback holds whenever the clock reads less than 30 minutes after the target's latest spoiled frame was first reported. So setting the clock back lengthens one, or brings it back.
 - The telescope doesn't idle for a target that's about to appear, if anything else can be shot.
 - Passing behind the chimney is disappearing, and so is being barred by the moon, even if the goal comes back later that night.
 - If goals disappear at the same time, or last until the night ends, the filter whose moon limit has the largest degrees in any step goes first, whatever the moon is doing. No limit counts as 0. Next comes the filter in place. After that it's by target, filter and length, in order of their bytes and seconds.

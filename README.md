@@ -36,7 +36,7 @@ A request is one line of words. Unless it says otherwise below, the reply is `OK
 | `HORIZON azimuth,altitude …` | Replace the outline. Azimuths go in order from 0 (north) through 90 (east) to 360. Straight lines join the points, and the last to the first. Repeat an azimuth for a wall. |
 | `TARGET name ra dec` | Add a target or correct it, in J2000 coordinates. |
 | `GOAL target filter seconds count` | Ask for this many kept frames in all. A count of 0 sets the goal aside, and keeps its totals. |
-| `DROP target` | Forget a target, with its goals and their totals. |
+| `DROP target` | Forget a target, with its goals, their totals and any setback. |
 | `TARGETS` | Get `OK n`, and then n lines of `name ra dec`. |
 | `GOALS` | Get `OK n`, and then n lines of `target filter seconds wanted kept spoiled`. |
 | `MOONLIMIT filter percent,degrees …` | Replace that filter's moon limit, for all targets. Each step's percent is a whole number from 0 to 100, larger than the one before, and its degrees are from 0 to 180. |
@@ -89,6 +89,11 @@ The server can't tell whether a frame was taken, so have the script save each fr
 - You've changed its target's coordinates, or lowered its goal so that it's finished.
 - By the present site, outline and moon limit, it's hidden, in daylight or barred at a checked minute from now to its latest end.
 
+## Frames that keep spoiling
+The server counts each target's spoiled frames since its last kept one, across its goals and across nights. The third, and each one after it, sets the target back for 30 minutes from its report. Its goals are then chosen only if no goal of a target that isn't set back has room for a frame now, so a setback never causes a `WAIT` or a `DONE`. Keeping one of its frames clears the count and ends the setback, and so does `DROP`.
+
+The server doesn't know why a frame spoiled, so **passing clouds can set a good target back.** Send `CLOUDS` when you see them.
+
 ## A wrong clock
 Each night remembers the highest reading of the clock at which it was opened or `NEXT` issued a frame, even through a restart. While the clock is over 300 seconds before that, or over 24 hours before the night's end, `NEXT` gives `ERR clock` in place of new work, and `AGAIN` gives `REPORT`. Put the clock right, and ask again. If it was the earlier reading that was wrong, send `CLOSE` and `OPEN`, which starts afresh.
 
@@ -128,8 +133,8 @@ These rules are proved of the server's decisions. [Where the proofs stop](#where
 - `REFOCUS`, `OPEN` and asking for a filter each take the focus away. Only `FOCUSED`, for the filter that was last asked for, brings it back.
 
 **What `NEXT` says to do**
-- Of the unfinished goals that have room for a frame now, none disappears sooner than the one that `EXPOSE` or `FOCUS` names. A goal disappears when its target is hidden, it gets light or the moon bars it.
-- The script isn't told to wait past a time when a frame would fit, or to stop while one still would. A frame does fit at the time that `WAIT` gives.
+- Of the unfinished goals that have room for a frame now, `EXPOSE` or `FOCUS` names one that's set back only if they all are. Leaving aside those that it passes over for being set back, none disappears sooner. A goal disappears when its target is hidden, it gets light or the moon bars it.
+- The script isn't told to wait past a time when a frame would fit, or to stop while one still would, even of a target that's set back. A frame does fit at the time that `WAIT` gives.
 - The script gets `REPORT` whenever a frame is unreported, and never otherwise.
 - During clouds it gets only `REPORT`, `PAUSED` or a refusal, until the night ends. It gets `PAUSED` at no other time.
 - It's told to focus only when that filter isn't in focus.
@@ -143,8 +148,9 @@ These rules are proved of the server's decisions. [Where the proofs stop](#where
 **Your plan and your totals**
 - `SITE`, `HORIZON`, `TARGET`, `GOAL`, `DROP` and `MOONLIMIT` each make just the change that was asked for, so setting a limit never changes a total, the focus or a pause. No other command changes your plan, and only `OPEN` and `CLOSE` change when the night ends.
 - A frame's first report adds one to its goal's total of kept or of spoiled frames. Nothing else changes a total, and it goes away only with its target.
+- A frame's first report also adds one to its target's count of spoiled frames and records the time, or clears the count if the frame was kept. `DROP` clears it too, and nothing else changes it.
 - A well-formed command is accepted unless it's ruled out by a fixed list of reasons, such as an unknown target or no open night. The list is `is_accepted`, in src/promised.stet. A refusal changes nothing.
-- No change leaves a goal without its target, an unreported frame without its goal, or a night without a site and an outline.
+- No change leaves a goal or a setback without its target, an unreported frame without its goal, or a night without a site and an outline.
 
 The server also checks each change as it runs: only a kept frame may change a total of kept frames, and a frame has to be issued in focus and reported once.
 
@@ -160,8 +166,8 @@ The server also checks each change as it runs: only a kept frame may change a to
 - **The astronomy.** It's compared with published examples, and agrees with a second method to a second of arc, at random places and times from 1970 to 2106. Both allow for precession, but not nutation, aberration or refraction.
 - **The sun.** It's compared with a published example and three eclipses, and agrees with a second method to 0.02 degrees, at random places and times from 1970 to 2106.
 - **The moon.** It's compared with published examples and three eclipses. At random places and times from 1970 to 2106, it agrees with a second method to a tenth of a degree, and its percent to a tenth of a point before rounding. That `MOON` gives the figures that limits go by is only tested too.
-- **Parsing and wording.** Generated requests are read back, with angles of either sign. Random nights, in both hemispheres, through dusk and dawn, under every phase of the moon, and with corrections and slow clocks along the way, are compared with a slow model, word for word. So are nights on which the script loses every offer.
+- **Parsing and wording.** Generated requests are read back, with angles of either sign. Random nights, in both hemispheres, through dusk and dawn, under every phase of the moon, and with corrections and slow clocks along the way, are compared with a slow model, word for word. So are nights on which the script loses every offer, and nights on which most frames spoil.
 - **That `NEXT` goes by your saved plan, and saves what it chose.** Those random nights check this too.
 - **How ties are broken,** and that `start-by` is as late as it can be, on the same nights.
-- **Failures.** Confirmed totals and offers survive crashes, power failures and a bad disk, and `AGAIN` then repeats the offer. Pauses, corrections, moon limits and the clock's highest reading survive a power failure. Scripts can't race each other, half a line isn't run, and a reply doesn't wait for later requests.
+- **Failures.** Confirmed totals and offers survive crashes, power failures and a bad disk, and `AGAIN` then repeats the offer. Pauses, corrections, moon limits, setbacks and the clock's highest reading survive a power failure. Scripts can't race each other, half a line isn't run, and a reply doesn't wait for later requests.
 - **The built server.** test/run.py tries the largest plan with and without moon limits, data from before there were limits and from before `AGAIN`, a full server, the example above, and that only its user can read the data.

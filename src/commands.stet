@@ -82,6 +82,13 @@ pub fn run(edit state: State, command: Command, now: Time) -> Text {
     }
   }
 
+  // That's also when it's counted toward a setback, which only DROP and a kept frame clear.
+  claim if succeeds {
+    every name: Name {
+      state.streaks.row(name) == promised.streak(old state, command, name, now)
+    }
+  }
+
   claim if succeeds and command is not :next {
     state.last_frame == promised.last_frame(old state, command)
   }
@@ -114,7 +121,7 @@ pub fn run(edit state: State, command: Command, now: Time) -> Text {
     :set_cloudy(is_cloudy) => state.set_cloudy(is_cloudy)
     :lose_focus => state.lose_focus()
     :confirm_focus(filter) => state.confirm_focus(filter)
-    :report(id, verdict) => state.report(id, verdict)
+    :report(id, verdict) => state.report(id, verdict, now)
     :next => return format_instruction(state.next(now))
     :again => return format_instruction(state.again(now))
   }

@@ -383,11 +383,12 @@ test "a night goes as the model says when the script loses every offer" {
 test "a night goes as the model says when dusk or dawn comes within the hour" {
   simulate(() => {
     var model = random_backyard()
-    model.now = sim.one_of(
-      List
-        .filled_by(366, day => model.now + day * sidereal_day)
-        .filter(start => model.is_light(start) != model.is_light(start + 3_600))
-    )
+    starts = List
+      .filled_by(366, day => model.now + day * sidereal_day)
+      .filter(start => model.is_light(start) != model.is_light(start + 3_600))
+
+    // Near a polar circle, the sun can be by the horizon on every one of them.
+    if not starts.is_empty() { model.now = sim.one_of(starts) }
     model.loses_offers = Sim.below(2) == 0
     model.open_night()
     for _ in 0..16 { model.take_step() }

@@ -10,14 +10,15 @@ import ./view { Scan, Subject, View, Window }
 const seconds_to_start = 30
 
 // A goal that needs more frames.
-pub data Wish { goal: GoalKey, subject: Subject }
+pub data Wish { goal: GoalKey, subject: Subject, is_set_back: Bool = false }
 
 // A wish, and a window that's long enough for one of its frames.
 pub data Slot { wish: Wish, window: Window }
 
-// Returns the slot that begins soonest, and of those, the one that ends first. Any tie goes to the
-// filter that keeps furthest from the moon, since it has the fewest chances. Then it goes to the
-// filter that's already in place, and then to the first wish, so the telescope stays where it is.
+// Returns the slot that begins soonest. Of those, it's one that isn't set back if it can be, and
+// then the one that ends first. Any tie goes to the filter that keeps furthest from the moon, since
+// it has the fewest chances. Then it goes to the filter that's already in place, and then to the
+// first wish, so the telescope stays where it is.
 pub fn next_slot(view: View, wishes: [Wish], now: Time, night_ends: Time, filter: Name?) -> Slot? {
   proved require 0 <= night_ends - now <= 86_400
   claim if result is some(slot) {
@@ -31,7 +32,7 @@ pub fn next_slot(view: View, wishes: [Wish], now: Time, night_ends: Time, filter
   }
 
   // No frame that would fit is passed over for a later or less urgent one.
-  claim every wish in wishes { wish.can_wait_for(result?.window, view, now, night_ends) }
+  claim every wish in wishes { wish.can_wait_for(result, view, now, night_ends) }
 
   var best: Slot? = none
   var scan = Scan(view, now, night_ends), scanned: Subject? = none, windows = List<Window>()
@@ -40,7 +41,7 @@ pub fn next_slot(view: View, wishes: [Wish], now: Time, night_ends: Time, filter
       slot.is_usable(view, now, night_ends) and any i in 0..at { identical(wishes[i], slot.wish) }
     }
 
-    invariant every done in wishes[..at] { done.can_wait_for(best?.window, view, now, night_ends) }
+    invariant every done in wishes[..at] { done.can_wait_for(best, view, now, night_ends) }
     invariant if scanned is some(subject) { view.has_windows(subject, now, night_ends, windows) }
 
     // A target's wishes come together, so they can share one scan of the sky. Those with the same
@@ -88,9 +89,9 @@ fn first_with_room(windows: [Window], seconds: Seconds) -> Window? {
 }
 
 // The lowest rank is best.
-fn Slot.rank(self, filter: Name?) -> (Time, Time, Int, Bool) {
+fn Slot.rank(self, filter: Name?) -> (Time, Bool, Time, Int, Bool) {
   moon_distance = @wish.subject.limit?.largest_distance() else 0
-  (@window.from, @window.until, -moon_distance, filter != @wish.goal.filter)
+  (@window.from, @wish.is_set_back, @window.until, -moon_distance, filter != @wish.goal.filter)
 }
 
 pub spec fn Slot.is_usable(self, view: View, now: Time, night_ends: Time) -> Bool {
@@ -107,20 +108,23 @@ pub spec fn Wish.fits(self, view: View, start: Int, night_ends: Time) -> Bool {
   end <= night_ends and view.allows_throughout(@subject, start, end)
 }
 
-// None of its frames fits before the chosen window. If one fits just as that begins, it can
-// still be shot to the end of it.
+// None of its frames fits before the chosen slot. If one fits just as that begins, then either it
+// alone is set back, or they're alike in that and it can still be shot to the slot's end.
 pub spec fn Wish.can_wait_for(
   self,
-  chosen: Window?,
+  chosen: Slot?,
   view: View,
   now: Time,
   night_ends: Time,
 ) -> Bool {
   every start: Time {
     if now <= start and @fits(view, start, night_ends) {
-      chosen is some(window)
-        and (window.from < start
-          or (window.from == start and view.allows_throughout(@subject, start, window.until)))
+      chosen is some(slot)
+        and (slot.window.from < start
+          or (slot.window.from == start and @is_set_back and not slot.wish.is_set_back)
+          or (slot.window.from == start
+            and @is_set_back == slot.wish.is_set_back
+            and view.allows_throughout(@subject, start, slot.window.until)))
     }
   }
 }

@@ -6,6 +6,7 @@ import ./names { Name }
 import ./protocol { Command }
 import ./sky { Coordinates, Site }
 import ./state { State }
+import ./streak { Streak }
 import ./times { Time }
 
 pub spec fn is_accepted(before: State, command: Command, now: Time) -> Bool {
@@ -82,6 +83,20 @@ pub spec fn total(before: State, command: Command, key: GoalKey, verdict: Verdic
   match command {
     :report(id, sent) if sent == verdict and before.last_frame == Frame { id, goal: key, offer } =>
       so_far + 1
+    else => so_far
+  }
+}
+
+pub spec fn streak(before: State, command: Command, name: Name, now: Time) -> Streak? {
+  so_far = before.streaks.row(name)
+  is_out = before.last_frame is some(frame) and frame.goal.target == name and frame.verdict is none
+  match command {
+    :report(_, :spoiled) if is_out => Streak {
+      spoiled: (so_far?.spoiled else 0) + 1,
+      reported: now,
+    }
+    :report(_, :kept) if is_out => none
+    :drop_target(named) if named == name => none
     else => so_far
   }
 }

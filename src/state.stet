@@ -9,6 +9,7 @@ import ./night { Night }
 import ./planner { Wish }
 import ./refusal { Refusal }
 import ./sky { Coordinates, Site }
+import ./streak { Streak }
 import ./times { Time }
 import ./view { Subject, View, Window }
 
@@ -25,6 +26,7 @@ pub type State {
   pub readonly targets: store.Table<Name, Coordinates> = store.Table(max_rows: max_targets),
   pub readonly goals: store.Table<GoalKey, Goal> = store.Table(max_rows: max_goals),
   pub readonly moon_limits: store.Table<Name, MoonLimit> = store.Table(max_rows: max_moon_limits),
+  pub readonly streaks: store.Table<Name, Streak> = store.Table(max_rows: max_targets),
   pub readonly night: Night? = none,
   is_cloudy: Bool = false,
 
@@ -70,7 +72,11 @@ pub spec fn State.is_whole(self) -> Bool {
     if @goals.row(key) is not none { @targets.row(key.target) is not none }
   }
 
-  night_has_view and frame_has_goal and goals_have_targets
+  streaks_have_targets = every name: Name {
+    if @streaks.row(name) is not none { @targets.row(name) is not none }
+  }
+
+  night_has_view and frame_has_goal and goals_have_targets and streaks_have_targets
 }
 
 pub proof fn new_state_is_whole() { claim State.new().is_whole() }
@@ -116,7 +122,7 @@ pub fn State.set_target(edit self, name: Name, coordinates: Coordinates) {
   @targets.put(name, coordinates)
 }
 
-// Forgets a target, with its goals and their totals.
+// Forgets a target, with its goals, their totals and any setback.
 pub fn State.drop_target(edit self, name: Name) {
   if not @targets.has(name) { fail Refusal.no_target }
   if @unreported_frame()?.goal.target == name { fail Refusal.unreported }
@@ -124,6 +130,7 @@ pub fn State.drop_target(edit self, name: Name) {
     if key.target == name { @goals.remove(key) }
   }
 
+  @streaks.remove(name)
   @targets.remove(name)
 }
 
@@ -233,19 +240,28 @@ pub fn State.next(edit self, now: Time) -> Instruction {
       and @last_frame == Frame { id, goal: wish.goal, offer }
   }
 
-  // What's chosen fits now, and nothing else that does disappears sooner.
+  // What's chosen fits now, and nothing else that does disappears sooner. Targets that are set back
+  // are compared only with each other.
   claim if succeeds and result is :expose(_, wish, _) | :focus(wish) and @night is some(night) {
     view = (old self).view()
-    @wants(wish) and wish.fits(view, now, night.ends) and every rival in (old self).wishes() {
-      if rival.fits(view, now, night.ends) {
+    @wants(wish) and wish.fits(view, now, night.ends) and every rival in (old self).wishes(now) {
+      if rival.fits(view, now, night.ends) and rival.is_set_back == wish.is_set_back {
         view.lasts_as_long(rival.subject, wish.subject, now, night.ends)
       }
     }
   }
 
-  // The script isn't left idle while a frame would fit.
+  // A target that's set back is chosen only if all the others that fit now are too.
+  claim if succeeds and result is :expose(_, wish, _) | :focus(wish) and @night is some(night) {
+    wish.is_set_back == @is_set_back(wish.goal.target, now)
+      and every rival in (old self).wishes(now) {
+        if wish.is_set_back and rival.fits((old self).view(), now, night.ends) { rival.is_set_back }
+      }
+  }
+
+  // The script isn't left idle while a frame would fit, even of a target that's set back.
   claim if succeeds and result is :wait(_) | :done and @night is some(night) {
-    every wish in @wishes() {
+    every wish in @wishes(now) {
       every start: Time {
         if now <= start and wish.fits(@view(), start, night.ends) {
           result is :wait(until) and now < until <= start
@@ -262,7 +278,7 @@ pub fn State.next(edit self, now: Time) -> Instruction {
       :focus(wish) =>
         old @night is some(night) and not (night.is_focused and night.filter == wish.goal.filter)
       :wait(until) => @night is some(night)
-        and any wish in @wishes() { wish.fits(@view(), until, night.ends) }
+        and any wish in @wishes(now) { wish.fits(@view(), until, night.ends) }
       :expose(_, _, _) | :done => true
     }
   }
@@ -311,12 +327,14 @@ pub fn State.next(edit self, now: Time) -> Instruction {
   if night.is_over(now) { return :done }
   if @is_paused() { return :paused }
 
-  slot = planner.next_slot(@view(), @wishes(), now, night.ends, night.filter) else return :done
-  prove every wish in @wishes() { wish.can_wait_for(slot.window, @view(), now, night.ends) }
+  slot = planner.next_slot(@view(), @wishes(now), now, night.ends, night.filter) else return :done
+  prove every wish in @wishes(now) { wish.can_wait_for(slot, @view(), now, night.ends) }
   prove slot.wish.fits(@view(), slot.window.from, night.ends)
-  prove any wish in @wishes() { wish.fits(@view(), slot.window.from, night.ends) }
-  prove every rival in @wishes() {
-    if slot.window.from == now and rival.fits(@view(), now, night.ends) {
+  prove any wish in @wishes(now) { wish.fits(@view(), slot.window.from, night.ends) }
+  prove every rival in @wishes(now) {
+    if slot.window.from == now
+        and rival.fits(@view(), now, night.ends)
+        and rival.is_set_back == slot.wish.is_set_back {
       @view().lasts_as_long(rival.subject, slot.wish.subject, now, night.ends)
     }
   }
@@ -391,7 +409,7 @@ spec fn State.may_offer(self, wish: Wish, now: Time, start_by: Time) -> Bool {
     and View { site, outline }.allows_throughout(wish.subject, now, end)
 }
 
-pub fn State.report(edit self, id: FrameId, verdict: Verdict) {
+pub fn State.report(edit self, id: FrameId, verdict: Verdict, now: Time) {
   // The first report of a frame is always taken, and adds one to its goal if it was kept.
   claim if old @last_frame is some(frame) and frame.id == id and frame.verdict is none {
     succeeds
@@ -414,6 +432,15 @@ pub fn State.report(edit self, id: FrameId, verdict: Verdict) {
   has_goal = @goals.update(frame.goal, goal => goal.record(verdict))
   if not has_goal { panic("a goal isn't dropped while its frame is unreported") }
   @last_frame = Frame { ..frame, verdict }
+
+  target = frame.goal.target
+  match verdict {
+    :kept => @streaks.remove(target)
+    :spoiled => {
+      spoiled = (@streaks.get(target)?.spoiled else 0) + 1
+      @streaks.put(target, Streak { spoiled, reported: now })
+    }
+  }
 }
 
 fn State.unreported_frame(self) -> Frame? {
@@ -429,15 +456,18 @@ fn State.view(self) -> View {
 }
 
 // The unfinished goals, in order of target, filter and length.
-fn State.wishes(self) -> List<Wish> {
+fn State.wishes(self, now: Time) -> List<Wish> {
   claim every wish in result { @wants(wish) }
+  claim every wish in result { wish.is_set_back == @is_set_back(wish.goal.target, now) }
   claim every (key, goal) in @goals.entries() {
     goal.kept >= goal.wanted or any wish in result { wish.goal == key }
   }
 
   var wishes = List<Wish>()
   for (key, goal) in @goals.all().to_list() {
-    if not goal.is_finished() { wishes.push(@wish_for(key)) }
+    if goal.is_finished() { continue }
+    is_set_back = @streaks.get(key.target) is some(streak) and streak.sets_back(now)
+    wishes.push(Wish { ..@wish_for(key), is_set_back })
   }
 
   wishes
@@ -453,4 +483,8 @@ spec fn State.wants(self, wish: Wish) -> Bool {
     and goal.kept < goal.wanted
     and @targets.row(wish.goal.target) == wish.subject.coordinates
     and @moon_limits.row(wish.goal.filter) == wish.subject.limit
+}
+
+spec fn State.is_set_back(self, target: Name, now: Time) -> Bool {
+  @streaks.row(target) is some(streak) and streak.spoiled >= 3 and now - streak.reported < 1_800
 }

@@ -28,18 +28,18 @@ fn is_allowed(before: State, make_edit: fn(edit State) fails Refusal) -> Bool {
 fn State.set_kept(edit self, kept: Int) { @goals.put(luminance, Goal { wanted: 5, kept }) }
 
 test "a total grows only by a frame that's kept" {
-  expect is_allowed(exposing(), state => state.report(1, :kept))
+  expect is_allowed(exposing(), state => state.report(1, :kept, at("07T21:01:00")))
   expect not is_allowed(exposing(), state => state.set_kept(1))
   (verdict, kept) = each((Verdict.spoiled, 1), (Verdict.kept, 2))
   expect not is_allowed(exposing(), state => {
-    state.report(1, verdict)
+    state.report(1, verdict, at("07T21:01:00"))
     state.set_kept(kept)
   })
 }
 
 test "a total isn't lost or reset" {
   var before = exposing()
-  before.report(1, :kept)
+  before.report(1, :kept, at("07T21:01:00"))
   expect is_allowed(before, state => state.drop_target("M42"))
   expect not is_allowed(before, state => state.set_kept(0))
   expect not is_allowed(before, state => state.goals.remove(luminance))
@@ -51,7 +51,7 @@ test "a frame isn't issued out of turn or out of focus" {
   var before = exposing()
   expect not is_allowed(before, state => { state.last_frame = second })
 
-  before.report(1, :spoiled)
+  before.report(1, :spoiled, at("07T21:01:00"))
   expect is_allowed(before, state => { state.last_frame = second })
   expect not is_allowed(before, state => { state.last_frame = red })
   expect not is_allowed(before, state => { state.last_frame = Frame { ..second, id: 1 } })
@@ -73,6 +73,6 @@ test "a frame that was saved without its offer can only be reported" {
   expect state.again(at("07T21:00:00")) is :expose(1, _, _)
   state.last_frame = Frame { id: 1, goal: luminance }
   expect state.again(at("07T21:00:00")) is :report(1)
-  state.report(1, :kept)
+  state.report(1, :kept, at("07T21:01:00"))
   expect state.goals.get(luminance)?.kept == 1
 }
