@@ -79,7 +79,11 @@ A script that has just started, or has reconnected, should send `AGAIN` before a
 |-|-|
 | `EXPOSE …`, word for word as before | **If it has already taken that frame, report it, and not take it twice.** Otherwise treat it like any other offer: take the frame, and report it. |
 | `REPORT frame` | Not take the frame. Report it as usual if it was already taken, and as spoiled if it wasn't. |
-| `ERR no_frame` | Carry on with `OPEN` or `NEXT`. No frame is unreported. |
+| `ERR no_frame` | Go on as below. No frame is unreported. |
+
+After `ERR no_frame`, or once it has reported the frame, the script should **send `OPEN`, and go on to `NEXT` after either `OK` or `ERR night_open`.** Without the `OPEN`, it could get last night's `DONE`, and stop with the whole night ahead.
+
+That reopens a night that you've closed, so `CLOSE` won't keep a restarted script from shooting. `CLOUDS` will, until you send `CLEAR`.
 
 The server can't tell whether a frame was taken, so have the script save each frame's number with its image.
 

@@ -833,3 +833,25 @@ test "a target that's set back is shot while the others have to be waited for" {
   server.shoot("M42", three_spoiled)
   server.shoot("M42", ["SPOILED"])
 }
+
+// ## A restarted script
+
+test "README.md's way to restart gets work however the night was left, unless there are clouds" {
+  (is_closed, clock, opened, work) = each(
+    (false, "07T22:00:00", "ERR night_open", second_offer),
+    (false, "08T21:00:00", "OK", "FOCUS M42 83.822 -5.391 Ha"),
+    (true, "07T22:00:00", "OK", "FOCUS M42 83.822 -5.391 Ha"),
+  )
+  has_clouds = each(false, true)
+  var server = after_first_offer()
+  expect server.send("KEPT 1") == "OK"
+  if has_clouds { expect server.send("CLOUDS") == "OK" }
+  if is_closed { expect server.send("CLOSE") == "OK" }
+
+  server.now = at(clock)
+  server.play([
+    ("AGAIN", "ERR no_frame"),
+    ("OPEN {times.format(server.now + 8 * 3_600)}", opened),
+    ("NEXT", if has_clouds { "PAUSED" } else { work }),
+  ])
+}
