@@ -1,8 +1,7 @@
 # Notes
 
 ## Open questions
-- Is `REPORT` the right answer to `AGAIN` when the offer no longer holds? The ticket repeats any offer that has 30 seconds left, but that would break rules 1, 3, 4, 7 and 8 after a pause, a `CLOSE` or some corrections. Those rules win, so such a frame can still go down as spoiled without being taken. Keeping it out of the totals would need a third kind of report.
-- Should `AGAIN` give up a frame when a more urgent goal has turned up since it was offered? For now it doesn't. Rule 5 is read as being about choosing a frame, since no other goal can be shot while one is out, and giving it up would spoil it.
+None.
 
 ## Rules that must always hold
 1. I'm never told to shoot my roof. An exposure is offered only if its target clears my horizon outline at every checked minute.
@@ -30,6 +29,8 @@
 - `AGAIN` repeats the unreported frame's `EXPOSE` line word for word, to any connection and after a restart, while 30 seconds are left to `start-by`. After that it gives `REPORT`, as it does for a frame that was offered before there was an `AGAIN`. With no unreported frame it gives `ERR no_frame`, whether or not a night is open.
 - A repeated offer is an exposure like any other, so `AGAIN` also gives `REPORT` during a pause, out of focus, once the frame's night is closed, while the clock is in doubt, for a finished goal, for a target whose coordinates have changed, and if the frame would now be hidden or barred at a checked minute from now to its latest end.
 - A `REPORT` from `AGAIN` doesn't withdraw the offer. If the pause ends or the correction is undone in time, `AGAIN` repeats it.
+- There's no third kind of report, so a frame that was never taken goes down as spoiled, and counts toward a setback.
+- `AGAIN` doesn't give up a frame for a more urgent goal, or because its target is set back.
 - An unreported frame outlasts its night, and its target can't be dropped until it's reported.
 - A report is taken at the script's word, even if it comes too soon for the exposure to have finished. It can't be changed, so to replace a frame that you reject later, raise the goal's count.
 - Each target has a count of its spoiled frames since its last kept one, across goals, nights and restarts. A frame's first report, if it's `SPOILED` and brings that to three or more, sets the target back. Only a kept frame or `DROP` clears the count, and either ends the setback. Frames that an older build counted as spoiled aren't in it.

@@ -1,4 +1,5 @@
 # Reviews
+Each describes the server as it was then. Gaps 1, 8, 11 and 12 have since been closed, and gap 2 narrowed to the clocks that README.md lists. The owner has settled 3 and 10 as built, and left the others as they are.
 
 ## 2027-01-07, at 731cae7: no bug found
 
