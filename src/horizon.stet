@@ -69,7 +69,6 @@ pub fn Outline.is_cleared_by(self, direction: Direction) -> Bool {
 
   var right = max(@corners.partition_point(corner => corner.azimuth < direction.azimuth), 1)
   while right < @corners.size and @corners[right - 1].azimuth <= direction.azimuth {
-    invariant right >= 1
     invariant right >= @corners.size or direction.azimuth <= @corners[right].azimuth
 
     // The prover can find this by itself, but only by a long search.
