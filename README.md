@@ -137,7 +137,7 @@ These rules are proved of the server's decisions. [Where the proofs stop](#where
 - `REFOCUS`, `OPEN` and asking for a filter each take the focus away. Only `FOCUSED`, for the filter that was last asked for, brings it back.
 
 **What `NEXT` says to do**
-- Of the unfinished goals that have room for a frame now, `EXPOSE` or `FOCUS` names one that's set back only if they all are. Leaving aside those that it passes over for being set back, none disappears sooner. A goal disappears when its target is hidden, it gets light or the moon bars it.
+- Of the unfinished goals that have room for a frame now, `EXPOSE` or `FOCUS` names one that's set back only if they all are. None of them disappears sooner than that one, except a goal that's set back when that one isn't. A goal disappears when its target is hidden, it gets light or the moon bars it.
 - The script isn't told to wait past a time when a frame would fit, or to stop while one still would, even of a target that's set back. A frame does fit at the time that `WAIT` gives.
 - The script gets `REPORT` whenever a frame is unreported, and never otherwise.
 - During clouds it gets only `REPORT`, `PAUSED` or a refusal, until the night ends. It gets `PAUSED` at no other time.
@@ -162,7 +162,7 @@ The server also checks each change as it runs: only a kept frame may change a to
 - The rules about `NEXT` are proved of the code that chooses what to do, and the reply is proved to be its choice. But it's only tested that this code is handed your saved plan and night, and that the frame or filter that it chooses is then saved.
 - The proofs don't cover reading a request, or wording and sending a reply. Nor do they cover what `GOALS`, `TARGETS`, `MOONLIMITS` and `MOON` show.
 - They take the astronomy as given: a target's direction, the sun's, the moon's direction and percent, and the angle from the moon to a target. They also take as given what "dark", "in view" and "barred" mean, which `View.is_dark`, `View.shows` and `View.moon_bars` define in src/view.stet.
-- They trust any reading of the clock that passes those two checks, and say nothing about the sky between two checked minutes.
+- They trust any reading of the clock that isn't [noticed as wrong](#a-wrong-clock), and say nothing about the sky between two checked minutes.
 - They trust Stet's storage library to save each change, and to make one at a time.
 - They don't rule out an internal error (a panic), which would end that connection and save nothing from that request.
 
@@ -173,5 +173,5 @@ The server also checks each change as it runs: only a kept frame may change a to
 - **Parsing and wording.** Generated requests are read back, with angles of either sign. Random nights, in both hemispheres, through dusk and dawn, under every phase of the moon, and with corrections and slow clocks along the way, are compared with a slow model, word for word. So are nights on which the script loses every offer, and nights on which most frames spoil.
 - **That `NEXT` goes by your saved plan, and saves what it chose.** Those random nights check this too.
 - **How ties are broken,** and that `start-by` is as late as it can be, on the same nights.
-- **Failures.** Confirmed totals and offers survive crashes, power failures and a bad disk, and `AGAIN` then repeats the offer. Pauses, corrections, moon limits, setbacks and the clock's highest reading survive a power failure. Scripts can't race each other, half a line isn't run, and a reply doesn't wait for later requests.
+- **Failures.** Confirmed totals and offers survive crashes, power failures and a bad disk, and `AGAIN` then repeats the offer. Pauses, corrections, moon limits, setbacks and the clock's highest reading survive a power failure. Data from before there were setbacks opens with its pause. Scripts can't race each other, half a line isn't run, and a reply doesn't wait for later requests.
 - **The built server.** test/run.py tries the largest plan with and without moon limits, data from before there were limits and from before `AGAIN`, a full server, the example above, and that only its user can read the data.

@@ -332,8 +332,7 @@ pub fn State.next(edit self, now: Time) -> Instruction {
   prove slot.wish.fits(@view(), slot.window.from, night.ends)
   prove any wish in @wishes(now) { wish.fits(@view(), slot.window.from, night.ends) }
 
-  // The slot runs until its goal disappears, and the rest of its group can be shot to the end of
-  // it.
+  // The slot runs until its goal disappears, and the rest of its group last as long.
   prove every rival in @wishes(now) {
     if slot.window.from == now
         and rival.fits(@view(), now, night.ends)
