@@ -1,24 +1,5 @@
-import ./backyard { at }
-
-// The server without its disk, its network and its clock.
-type Server { state: State = State.new(), now: Time = at("07T21:00:00") }
-
-// Returns the reply, without a refusal's explanation.
-fn Server.send(edit self, line: Str) -> Text {
-  @respond(line) catch refusal { "ERR {refusal.word()}" }
-}
-
-fn Server.respond(edit self, line: Str) -> Text fails Refusal {
-  match protocol.parse(line) {
-    :query(query) => answer(@state, query)
-    :command(command) => {
-      var draft = copy @state
-      reply = run(edit draft, command, @now)
-      @state = draft
-      reply
-    }
-  }
-}
+import ./tests/backyard { at }
+import ./tests/clients { Client, Server }
 
 fn server_after(lines: [Str]) -> Server {
   var server = Server {}
@@ -133,11 +114,6 @@ fn orion_night(goals: [Str]) -> Server {
   ])
   for goal in goals { expect server.send("GOAL M42 {goal}") == "OK" }
   server
-}
-
-// Each step is a request and its reply.
-fn Server.play(edit self, steps: [(Str, Str)]) {
-  for (line, reply) in steps { expect (line, @send(line)[..]) == (line, reply) }
 }
 
 fn Server.focus_on(edit self, filter: Str) {

@@ -1,4 +1,5 @@
-import ./backyard { at, greenwich, m42, rooftops }
+import ./tests/backyard { at }
+import ./tests/rooftops { greenwich, m42, rooftops }
 import ./sky { Coordinates }
 
 // It follows M42 through the gap, about 20 minutes behind.

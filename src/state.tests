@@ -1,5 +1,6 @@
 // These tests break each rule in `State.rules` on purpose, which the commands never do.
-import ./backyard { at, greenwich, m42, rooftops }
+import ./tests/backyard { at }
+import ./tests/rooftops { greenwich, m42, rooftops }
 
 const luminance = GoalKey { target: "M42", filter: "L", seconds: 60 }
 

@@ -1,5 +1,6 @@
 import ./angles { degree }
-import ./backyard { at, greenwich, m42, polaris, rooftops }
+import ./tests/backyard { at }
+import ./tests/rooftops { greenwich, m42, polaris, rooftops }
 import ./horizon { Point }
 
 fn window(from: Str, until: Str) -> Window { Window { from: at(from), until: at(until) } }

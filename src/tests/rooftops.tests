@@ -1,9 +1,8 @@
-// The backyard that the tests share. It's in Greenwich, on the night of 7 January 2027.
-import ./angles { degree }
-import ./horizon { Outline, Point }
-import ./sky { Coordinates, Site }
-import ./times { Time }
-import ./view { View }
+// A view with a chimney in it, and two targets, as values for the tests of single modules.
+import ../angles { degree }
+import ../horizon { Outline, Point }
+import ../sky { Coordinates, Site }
+import ../view { View }
 
 pub const m42 = Coordinates { right_ascension: 83_822_083, declination: -5_391_111 }
 pub const polaris = Coordinates { right_ascension: 37_954_561, declination: 89_264_109 }
@@ -27,9 +26,4 @@ pub fn greenwich(outline: [(Int, Int)]) -> View {
     site: Site { latitude: 51_480_000, longitude: 0 },
     outline: Outline.of(points) else panic("the points are in order"),
   }
-}
-
-// Takes the day of the month and the time, as in "07T21:00:00".
-pub fn at(clock: Str) -> Time {
-  times.parse("2027-01-{clock}Z") else panic("it's a valid time")
 }

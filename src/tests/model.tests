@@ -2,15 +2,12 @@
 // The model shares only `sky.direction`, `moon.seen_from` and `sun.direction` with the server,
 // which have tests of their own.
 import sim
+import ../moon
+import ../sky { Coordinates, Direction, Site }
+import ../sun
+import ../times { Time }
 import ./backyard { at }
-import ./commands
-import ./protocol
-import ./refusal { Refusal }
-import ./sky { Coordinates, Direction, Site }
-import ./state { State }
-import ./times { Time }
-import ./moon
-import ./sun
+import ./clients { Client, Server }
 
 const names: [Str; 3] = ["a", "b", "c"]
 const sidereal_day = 86_164
@@ -27,7 +24,7 @@ data ModelGoal {
 data ModelReport { star: Size, is_kept: Bool, at: Int }
 
 type Model {
-  server: State = State.new(),
+  server: Server = Server {},
   now: Time,
   ends: Time = 0,
   readings: List<Int> = [],  // When this night was opened, and when each of its frames was issued.
@@ -50,18 +47,13 @@ type Model {
   spoils_most: Bool = false,
 }
 
-fn Model.send(edit self, line: Str) -> Text {
-  @respond(line) catch refusal { "ERR {refusal.word()}" }
-}
-
-fn Model.respond(edit self, line: Str) -> Text fails Refusal {
-  match protocol.parse(line) {
-    :query(query) => commands.answer(@server, query)
-    :command(command) => commands.run(edit @server, command, @now)
+// The server goes by the model's clock.
+Model is Client {
+  fn send(edit self, line: Str) -> Text {
+    @server.now = @now
+    @server.send(line)
   }
 }
-
-fn Model.tell(edit self, line: Str) { expect @send(line) == "OK" }
 
 fn Model.set_site(edit self) {
   @site = (@home.0 + Sim.below(11) - 5, @home.1 + Sim.below(11) - 5)
