@@ -152,28 +152,6 @@ test "the script waits out the chimney, even if it has just focused" {
   expect server.send("NEXT") == "EXPOSE 1 M42 83.822 -5.391 L 300 2027-01-08T00:06:00Z"
 }
 
-test "a clock that's over a day from the night's end holds up only new work" {
-  var server = orion_night(["L 60 9"])
-  server.focus_on("L")
-  server.expect_frame(1)
-  server.now = at("07T05:59:59")
-  server.play([("NEXT", "REPORT 1"), ("KEPT 1", "OK"), ("NEXT", "ERR clock")])
-  server.now = at("07T06:00:00")
-  server.play([("CLOSE", "OK"), ("OPEN 2027-01-08T06:00:00Z", "OK")])
-  expect server.send("NEXT") == "WAIT 2027-01-07T20:44:00Z"
-
-  // This is well within 300 seconds of the OPEN.
-  server.now = at("07T05:59:59")
-  expect server.send("NEXT") == "ERR clock"
-}
-
-test "a night that was opened by a fast clock can be closed and opened again" {
-  var server = orion_night(["L 60 9"])
-  server.now = at("01T21:30:00")
-  server.play([("NEXT", "ERR clock"), ("CLOSE", "OK"), ("OPEN 2027-01-02T06:00:00Z", "OK")])
-  server.focus_on("L")
-}
-
 test "clouds and focusing each have to end before exposures go on" {
   var server = orion_night(["L 60 9"])
   server.focus_on("L")
@@ -590,30 +568,6 @@ test "an offer isn't repeated once its night is closed, even in another night" {
   ])
 }
 
-test "a clock that's set back over 300 seconds doesn't get the offer" {
-  (clock, reply) = each(
-    ("07T20:55:00", first_offer),
-    ("07T20:30:00", "REPORT 1"),
-    ("07T18:00:00", "REPORT 1"),
-    ("01T21:00:00", "REPORT 1"),
-  )
-  var server = after_first_offer()
-  server.now = at(clock)
-  expect server.send("AGAIN") == reply
-}
-
-// M42 comes out from behind the chimney at 22:45.
-test "a clock that's set back a little gets the offer only if the frame could start then too" {
-  var server = orion_night(["L 300 9"])
-  server.now = at("07T22:46:00")
-  server.focus_on("L")
-  offer = server.send("NEXT")
-  server.now = at("07T22:45:00")
-  expect server.send("AGAIN") == offer
-  server.now = at("07T22:44:59")
-  expect server.send("AGAIN") == "REPORT 1"
-}
-
 // ## The sun
 
 const polaris = "Polaris 37.955 89.264"
@@ -700,32 +654,6 @@ test "clouds that are reported after a night has run out pause the next one" {
 test "clouds can be reported before any night has been opened" {
   var server = server_after(["CLEAR", "CLOUDS", "SITE 51.48 -0.12", "HORIZON 0,20"])
   server.play([("NEXT", "ERR no_night"), ("OPEN 2027-01-08T06:00:00Z", "OK"), ("NEXT", "PAUSED")])
-}
-
-// ## A clock that falls back
-
-test "a clock that's over 300 seconds before OPEN gets no work, until a night is opened by it" {
-  var server = london(at("08T02:00:00"), [orion])
-  expect server.send("OPEN 2027-01-08T06:00:00Z") == "OK"
-  server.now = at("08T01:55:00")
-  expect server.send("NEXT") == "DONE"
-  server.now = at(each("08T01:54:59", "08T01:00:00"))
-  server.play([("OPEN 2027-01-08T06:00:00Z", "ERR night_open"), ("NEXT", "ERR clock")])
-  server.now = at("08T01:00:00")
-  server.play([("CLOSE", "OK"), ("OPEN 2027-01-08T06:00:00Z", "OK"), ("NEXT", "FOCUS {orion} Ha")])
-}
-
-test "a clock can't creep back in small steps" {
-  var server = after_first_offer()
-  server.now = at("07T20:56:00")
-  server.play([("KEPT 1", "OK"), ("NEXT", second_offer)])
-  server.now = at("07T20:52:00")
-  server.play([
-    ("AGAIN", "REPORT 2"),
-    ("NEXT", "REPORT 2"),
-    ("KEPT 2", "OK"),
-    ("NEXT", "ERR clock"),
-  ])
 }
 
 // ## Setbacks

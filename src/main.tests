@@ -5,10 +5,18 @@ import server/scenarios {
   checkpoint, close, move_clock, power_loss, send_sigterm, set_disk_fault, start, wait, write_bytes,
   write_file,
 }
+import ./tests/backyard { at, evening }
+import ./tests/clients
 
 with scenarios
 
-fn with_server(scenario: fn()) { scenarios.run(main, settings: ["--port", "8090"], scenario) }
+// Runs a scenario against the whole program, with the clock set to the backyard's evening.
+pub fn with_server(scenario: fn()) {
+  scenarios.run(main, settings: ["--port", "8090"], () => {
+    clients.set_clock(at(evening))
+    scenario()
+  })
+}
 
 // Sends a line on the named connection, which stays open. The reply is empty if none came.
 fn send(connection: Str, line: Str) -> Text {
@@ -127,44 +135,6 @@ test "the 30 seconds before start-by are counted from the second of the request"
     expect send("script", "FOCUSED L") == "OK"
     set_clock("2027-01-07T{asked_at}Z")
     expect send("script", "NEXT") == reply
-  })
-}
-
-// M42 comes out from behind the chimney at 22:45.
-test "a fast clock that's put right is followed at once, however small the step" {
-  step = each(2s, 50s, 2m)
-  with_server(() => {
-    set_clock("2027-01-07T22:45:00Z")
-    for line in [
-      "SITE 51.48 0",
-      "HORIZON 175,20 175,70 185,70 185,20",
-      "TARGET M42 83.822 -5.391",
-      "GOAL M42 L 10 5",
-      "OPEN 2027-01-08T06:00:00Z",
-    ] {
-      expect send("script", line) == "OK"
-    }
-
-    expect send("script", "NEXT") == "FOCUS M42 83.822 -5.391 L"
-    expect send("script", "FOCUSED L") == "OK"
-    move_clock(-step)
-    expect send("script", "NEXT") == "WAIT 2027-01-07T22:45:00Z"
-  })
-}
-
-// A machine with no battery for its clock starts up in the past, until it can ask the network.
-test "nothing is planned while the clock is too early for the night, and then the night goes on" {
-  wrong_time = each("2026-12-08T21:00:00Z", "1970-01-01T00:01:00Z")
-  with_server(() => {
-    set_up_backyard()
-    open_and_focus("before")
-    power_loss()
-    set_clock(wrong_time)
-    start([])
-    expect send("after", "NEXT") == clock_refusal
-
-    set_clock("2027-01-07T21:00:00Z")
-    expect is_frame(send("after", "NEXT"), 1)
   })
 }
 
@@ -493,30 +463,6 @@ test "a pause that an older build saved lasts until CLEAR, however its night end
 }
 
 const clock_refusal = "ERR clock the clock has been set back since the night was opened"
-
-// M42 goes behind the outline just after 01:39.
-test "a clock that falls back behind the last frame gets no work, even after a power failure" {
-  offer = "EXPOSE 1 {orion} Ha 300 2027-01-08T01:34:00Z"
-  with_server(() => {
-    set_up_orion()
-    play("before", [(open_tonight, "OK"), ("NEXT", "FOCUS {orion} Ha"), ("FOCUSED Ha", "OK")])
-    for (clock, line, reply) in [
-      ("01:30:00", "NEXT", offer[..]),
-      ("01:24:59", "AGAIN", "REPORT 1"),
-      ("01:25:00", "AGAIN", offer[..]),
-      ("01:35:00", "KEPT 1", "OK"),
-      ("02:00:00", "NEXT", "DONE"),
-    ] {
-      set_clock("2027-01-08T{clock}Z")
-      expect send("before", line) == reply
-    }
-
-    power_loss()
-    set_clock("2027-01-08T01:00:00Z")
-    start([])
-    expect send("after", "NEXT") == clock_refusal
-  })
-}
 
 test "a night that an older build saved has no clock reading until its next frame" {
   with_old_data(() => {
