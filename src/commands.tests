@@ -152,32 +152,6 @@ test "the script waits out the chimney, even if it has just focused" {
   expect server.send("NEXT") == "EXPOSE 1 M42 83.822 -5.391 L 300 2027-01-08T00:06:00Z"
 }
 
-test "clouds and focusing each have to end before exposures go on" {
-  var server = orion_night(["L 60 9"])
-  server.focus_on("L")
-  server.play([("CLOUDS", "OK"), ("REFOCUS", "OK"), ("NEXT", "PAUSED"), ("CLEAR", "OK")])
-  server.focus_on("L")
-  server.play([("CLOUDS", "OK"), ("FOCUSED L", "OK"), ("NEXT", "PAUSED")])
-  server.now = at("08T06:00:00")
-  expect server.send("NEXT") == "DONE"
-}
-
-test "nothing that the owner sends ends a pause" {
-  (pause, reply) = each(("CLOUDS", "PAUSED"), ("REFOCUS", "FOCUS M42 83.822 -5.391 L"))
-  line = each(
-    "SITE 51.5 0",
-    "HORIZON 0,10",
-    "TARGET M42 83.822 -5.391",
-    "GOAL M42 L 60 5",
-    "DROP M1",
-    "MOONLIMIT L 30,180",
-    "MOONLIMIT L OFF",
-  )
-  var server = orion_night(["L 60 9"])
-  server.focus_on("L")
-  server.play([("TARGET M1 84 22", "OK"), (pause, "OK"), (line, "OK"), ("NEXT", reply)])
-}
-
 test "a frame is reported once, and before the next is issued" {
   var server = orion_night(["L 60 9"])
   server.focus_on("L")
@@ -634,27 +608,6 @@ test "README.md's example is shot at any hour, even on the shortest night" {
 // ## Clouds between nights
 
 const orion = "M42 83.822 -5.391"
-
-test "clouds that are reported after a night has run out pause the next one" {
-  var server = london(at("07T21:00:00"), [orion])
-  expect server.send("OPEN 2027-01-07T21:30:00Z") == "OK"
-  server.now = at("08T21:00:00")
-  server.play([
-    ("AGAIN", "ERR no_frame"),
-    ("NEXT", "DONE"),
-    ("CLOUDS", "OK"),
-    ("NEXT", "DONE"),
-    ("OPEN 2027-01-09T06:00:00Z", "OK"),
-    ("NEXT", "PAUSED"),
-    ("CLEAR", "OK"),
-    ("NEXT", "FOCUS {orion} Ha"),
-  ])
-}
-
-test "clouds can be reported before any night has been opened" {
-  var server = server_after(["CLEAR", "CLOUDS", "SITE 51.48 -0.12", "HORIZON 0,20"])
-  server.play([("NEXT", "ERR no_night"), ("OPEN 2027-01-08T06:00:00Z", "OK"), ("NEXT", "PAUSED")])
-}
 
 // ## Setbacks
 

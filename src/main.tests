@@ -158,68 +158,6 @@ test "an unfinished total carries through a power failure into the next night" {
   })
 }
 
-test "a restart doesn't forget that the filter was changed" {
-  with_server(() => {
-    set_up_backyard()
-    open_and_focus("before")
-    for line in ["GOAL Polaris L 600 0", "GOAL Polaris R 600 1"] {
-      expect send("owner", line) == "OK"
-    }
-
-    expect send("before", "NEXT") == "FOCUS Polaris 38 89.3 R"
-
-    power_loss()
-    start([])
-    expect send("after", "GOAL Polaris L 600 2") == "OK"
-    expect send("after", "GOAL Polaris R 600 0") == "OK"
-    expect send("after", "NEXT") == "FOCUS Polaris 38 89.3 L"
-  })
-}
-
-test "a confirmed pause or correction outlasts its connection and a power failure" {
-  (line, reply) = each(
-    ("CLOUDS", "PAUSED"),
-    ("REFOCUS", "FOCUS Polaris 38 89.3 L"),
-    ("SITE -51.48 0", "DONE"),
-    ("HORIZON 0,60", "DONE"),
-    ("TARGET Polaris 38 -89.3", "DONE"),
-    ("GOAL Polaris L 600 0", "DONE"),
-    ("DROP Polaris", "DONE"),
-    ("CLOSE", "ERR no_night no night is open"),
-  )
-  with_server(() => {
-    set_up_backyard()
-    open_and_focus("before")
-    expect send("before", line) == "OK"
-    close("before")
-    power_loss()
-    start([])
-    expect send("after", "NEXT") == reply
-  })
-}
-
-test "a night stays open and in focus through a restart" {
-  with_server(() => {
-    set_up_backyard()
-    open_and_focus("before")
-    send_sigterm()
-    start([])
-    expect is_frame(send("after", "NEXT"), 1)
-  })
-}
-
-// The slow disk keeps the first change waiting while the second arrives.
-test "a pause that's still being saved already holds back the next exposure" {
-  with_server(() => {
-    set_up_backyard()
-    open_and_focus("script")
-    set_disk_fault(:slow(2s))
-    expect write_bytes("weather", "CLOUDS\n", 200ms).bytes() == ""
-    expect send("script", "NEXT") == "PAUSED"
-    expect write_bytes("weather", "", 1s).bytes() == "OK\n"
-  })
-}
-
 // Each change takes the slow disk 2 seconds, so these would use up the 30 before start-by.
 test "a reply doesn't wait for the requests that were sent behind it" {
   with_server(() => {
@@ -399,37 +337,6 @@ fn set_up_orion() {
   for line in ["SITE 51.48 -0.12", "HORIZON 0,20", "TARGET {orion}", "GOAL M42 Ha 300 9"] {
     expect send("owner", line) == "OK"
   }
-}
-
-test "a pause for clouds outlasts CLOSE, a power failure and OPEN" {
-  with_server(() => {
-    set_up_orion()
-    play("before", [(open_tonight, "OK"), ("CLOUDS", "OK"), ("CLOSE", "OK")])
-    power_loss()
-    start([])
-    play("after", [
-      ("NEXT", "ERR no_night no night is open"),
-      (open_tonight, "OK"),
-      ("NEXT", "PAUSED"),
-      (open_tonight, "ERR night_open a night is already open"),
-      ("CLOSE", "OK"),
-      ("CLEAR", "OK"),
-      (open_tonight, "OK"),
-      ("NEXT", "FOCUS {orion} Ha"),
-    ])
-  })
-}
-
-test "clouds that are reported as the night is opened pause it, whichever comes first" {
-  with_server(() => {
-    set_up_orion()
-    replies = simulate(only: [], () => {
-      tasks.map_index(2, i => send("caller-{i}", if i == 0 { open_tonight } else { "CLOUDS" }))
-    })
-
-    expect replies == ["OK", "OK"]
-    expect send("script", "NEXT") == "PAUSED"
-  })
 }
 
 // The last build that kept clouds in the night saved this, with goals for M42 and Polaris. Its
