@@ -391,157 +391,6 @@ test "a new limit leaves the frame that's out, the pause and the focus as they w
   server.expect_frame(2)
 }
 
-// ## Repeating an offer
-
-const first_offer = "EXPOSE 1 M42 83.822 -5.391 Ha 300 2027-01-08T01:34:00Z"
-const second_offer = "EXPOSE 2 M42 83.822 -5.391 Ha 300 2027-01-08T01:34:00Z"
-
-fn orion_plan() -> Server {
-  server_after([
-    "SITE 51.48 -0.12",
-    "HORIZON 0,20",
-    "TARGET M42 83.822 -5.391",
-    "GOAL M42 Ha 300 9",
-  ])
-}
-
-fn after_first_offer() -> Server {
-  var server = orion_plan()
-  expect server.send("OPEN 2027-01-08T06:00:00Z") == "OK"
-  server.focus_on("Ha")
-  expect server.send("NEXT") == first_offer
-  server
-}
-
-test "an offer is repeated word for word, and its frame counts once" {
-  var server = after_first_offer()
-  server.play([
-    ("AGAIN", first_offer),
-    ("AGAIN", first_offer),
-    ("NEXT", "REPORT 1"),
-    ("GOALS", "OK 1\nM42 Ha 300 9 0 0"),
-    ("KEPT 1", "OK"),
-    ("GOALS", "OK 1\nM42 Ha 300 9 1 0"),
-    ("NEXT", second_offer),
-  ])
-}
-
-test "an offer is repeated only while there are 30 seconds left to start" {
-  var server = after_first_offer()
-  server.now = at("08T01:33:30")
-  expect server.send("AGAIN") == first_offer
-  server.now = at(each("08T01:33:31", "08T06:00:00", "31T21:00:00"))
-  server.play([("AGAIN", "REPORT 1"), ("SPOILED 1", "OK"), ("GOALS", "OK 1\nM42 Ha 300 9 0 1")])
-}
-
-test "there's nothing to repeat unless a frame is unreported" {
-  var server = orion_plan()
-  server.play([
-    ("AGAIN", "ERR no_frame"),
-    ("OPEN 2027-01-08T06:00:00Z", "OK"),
-    ("NEXT", "FOCUS M42 83.822 -5.391 Ha"),
-    ("AGAIN", "ERR no_frame"),
-    ("FOCUSED Ha", "OK"),
-    ("NEXT", first_offer),
-    ("AGAIN 1", "ERR arguments"),
-    ("KEPT 1", "OK"),
-    ("AGAIN", "ERR no_frame"),
-    ("NEXT", second_offer),
-    ("SPOILED 2", "OK"),
-    ("AGAIN", "ERR no_frame"),
-  ])
-}
-
-test "the latest offer is the one that's repeated, though the plan has grown" {
-  var server = after_first_offer()
-  server.play([
-    ("KEPT 1", "OK"),
-    ("NEXT", second_offer),
-    ("TARGET M1 83.633 22.014", "OK"),
-    ("GOAL M42 Ha 300 20", "OK"),
-    ("AGAIN", second_offer),
-    ("KEPT 2", "OK"),
-    ("KEPT 2", "OK"),
-    ("GOALS", "OK 1\nM42 Ha 300 20 2 0"),
-  ])
-}
-
-// The moon is new, and down all night.
-test "a correction that leaves the frame good doesn't change its offer" {
-  line = each(
-    "HORIZON 0,10",
-    "HORIZON 0,80 90,20 270,20",
-    "SITE 45 -0.12",
-    "TARGET M42 83.822 -5.391",
-    "GOAL M42 Ha 300 1",
-    "MOONLIMIT Ha 0,180",
-    "CLEAR",
-  )
-  var server = after_first_offer()
-  server.play([(line, "OK"), ("AGAIN", first_offer)])
-}
-
-test "a more urgent goal waits for the frame that's out" {
-  var server = after_first_offer()
-  server.play([
-    ("TARGET M31 10.685 41.269", "OK"),
-    ("GOAL M31 Ha 300 9", "OK"),
-    ("AGAIN", first_offer),
-    ("KEPT 1", "OK"),
-  ])
-  expect server.send("NEXT").starts_with("EXPOSE 2 M31 ")
-}
-
-// The outlines hide M42 now, for a while before start-by, and in the last minutes of its frame.
-test "a pause or a correction that rules the frame out holds back its offer, until it's undone" {
-  (line, undo) = each(
-    ("CLOUDS", "CLEAR"),
-    ("REFOCUS", "FOCUSED Ha"),
-    ("HORIZON 160,70 160,20 300,20 300,70", "HORIZON 0,20"),
-    ("HORIZON 175,20 175,70 185,70 185,20", "HORIZON 0,20"),
-    ("HORIZON 0,20.3", "HORIZON 0,20"),
-    ("SITE 51.48 2", "SITE 51.48 -0.12"),
-    ("TARGET M42 83.822 -5.39", "TARGET M42 83.822 -5.391"),
-    ("GOAL M42 Ha 300 0", "GOAL M42 Ha 300 9"),
-  )
-  var server = after_first_offer()
-  server.play([(line, "OK"), ("AGAIN", "REPORT 1"), (undo, "OK"), ("AGAIN", first_offer)])
-}
-
-test "an offer isn't repeated once its goal has been lowered to what's been kept" {
-  var server = after_first_offer()
-  server.play([
-    ("KEPT 1", "OK"),
-    ("NEXT", second_offer),
-    ("GOAL M42 Ha 300 1", "OK"),
-    ("AGAIN", "REPORT 2"),
-  ])
-}
-
-// The moon rises just after 22:31.
-test "an offer isn't repeated if a new moon limit would bar it before start-by" {
-  var server = moonlit_night(26, "27T06:00:00", ["M42 Ha"])
-  server.focus_on("Ha")
-  offer = server.send("NEXT")
-  server.play([
-    ("MOONLIMIT L 30,180", "OK"),
-    ("AGAIN", offer),
-    ("MOONLIMIT Ha 30,180", "OK"),
-    ("AGAIN", "REPORT 1"),
-  ])
-}
-
-test "an offer isn't repeated once its night is closed, even in another night" {
-  var server = after_first_offer()
-  server.play([
-    ("CLOSE", "OK"),
-    ("AGAIN", "REPORT 1"),
-    ("OPEN 2027-01-08T{each("01", "06")}:00:00Z", "OK"),
-    ("AGAIN", "REPORT 1"),
-    ("FOCUSED Ha", "ERR wrong_filter"),
-  ])
-}
-
 // ## The sun
 
 const polaris = "Polaris 37.955 89.264"
@@ -689,26 +538,4 @@ test "a target that's set back is shot while the others have to be waited for" {
   var server = in_focus([orion, "Regulus 152.093 11.967"])
   server.shoot("M42", three_spoiled)
   server.shoot("M42", ["SPOILED"])
-}
-
-// ## A restarted script
-
-test "README.md's way to restart gets work however the night was left, unless there are clouds" {
-  (is_closed, clock, opened, work) = each(
-    (false, "07T22:00:00", "ERR night_open", second_offer),
-    (false, "08T21:00:00", "OK", "FOCUS M42 83.822 -5.391 Ha"),
-    (true, "07T22:00:00", "OK", "FOCUS M42 83.822 -5.391 Ha"),
-  )
-  has_clouds = each(false, true)
-  var server = after_first_offer()
-  expect server.send("KEPT 1") == "OK"
-  if has_clouds { expect server.send("CLOUDS") == "OK" }
-  if is_closed { expect server.send("CLOSE") == "OK" }
-
-  server.now = at(clock)
-  server.play([
-    ("AGAIN", "ERR no_frame"),
-    ("OPEN {times.format(server.now + 8 * 3_600)}", opened),
-    ("NEXT", if has_clouds { "PAUSED" } else { work }),
-  ])
 }

@@ -235,95 +235,6 @@ test "whatever fails, a frame that was offered can still be reported" {
   })
 }
 
-test "an offer is repeated after a power failure, until it's too late to start" {
-  offer = "EXPOSE 1 M42 83.822 -5.391 Ha 300 2027-01-08T01:34:00Z"
-  with_server(() => {
-    set_clock("2027-01-07T21:00:00Z")
-    for line in [
-      "SITE 51.48 -0.12",
-      "HORIZON 0,20",
-      "TARGET M42 83.822 -5.391",
-      "GOAL M42 Ha 300 9",
-      "OPEN 2027-01-08T06:00:00Z",
-    ] {
-      expect send("before", line) == "OK"
-    }
-
-    expect send("before", "AGAIN") == "ERR no_frame no frame is waiting to be reported"
-    expect send("before", "AGAIN 1") == "ERR arguments that's the wrong number of arguments"
-    expect send("before", "NEXT") == "FOCUS M42 83.822 -5.391 Ha"
-    expect send("before", "FOCUSED Ha") == "OK"
-    expect send("before", "NEXT") == offer
-
-    power_loss()
-    set_clock("2027-01-07T21:04:00Z")
-    start([])
-    expect send("after", "AGAIN") == offer
-    set_clock("2027-01-08T01:33:30.9Z")
-    expect send("after", "AGAIN") == offer
-    set_clock("2027-01-08T01:33:31Z")
-    expect send("after", "AGAIN") == "REPORT 1"
-  })
-}
-
-test "an offer that's still being saved when its connection drops is repeated" {
-  with_server(() => {
-    set_up_backyard()
-    open_and_focus("before")
-    set_disk_fault(:slow(2s))
-    expect write_bytes("before", "NEXT\n", 200ms).bytes() == ""
-    close("before")
-    expect is_frame(send("after", "AGAIN"), 1)
-  })
-}
-
-test "a pause that's still being saved already holds back a repeated offer" {
-  with_server(() => {
-    set_up_backyard()
-    open_and_focus("script")
-    expect is_frame(send("script", "NEXT"), 1)
-    set_disk_fault(:slow(2s))
-    expect write_bytes("weather", "CLOUDS\n", 200ms).bytes() == ""
-    expect send("script", "AGAIN") == "REPORT 1"
-  })
-}
-
-test "a frame counts once, though several scripts ask for it again and report it at once" {
-  with_server(() => {
-    set_up_backyard()
-    open_and_focus("owner")
-    offer = send("owner", "NEXT")
-    replies = simulate(only: [], () => tasks.map_index(3, i => {
-      reply = send("script-{i}", "AGAIN")
-      if reply == offer { expect send("script-{i}", "KEPT 1") == "OK" }
-      reply
-    }))
-
-    expect replies.all(reply => reply == offer or reply.starts_with("ERR no_frame "))
-    expect send("owner", "GOALS") == "OK 1\nPolaris L 600 2 1 0"
-  })
-}
-
-test "whatever fails, a lost offer can be picked up, and no frame is spoiled" {
-  with_server(() => {
-    set_up_backyard()
-    open_and_focus("before")
-    first = simulate(() => send("before", "NEXT"))
-
-    // If the offer never arrived, it may or may not have been saved.
-    var offer = send("after", "AGAIN")
-    if offer.starts_with("ERR no_frame ") {
-      expect not is_frame(first, 1)
-      offer = send("after", "NEXT")
-    }
-
-    expect is_frame(offer, 1)
-    if is_frame(first, 1) { expect offer == first }
-    expect send("after", "KEPT 1") == "OK"
-    expect send("after", "GOALS") == "OK 1\nPolaris L 600 2 1 0"
-  })
-}
-
 const orion = "M42 83.822 -5.391"
 const open_tonight = "OPEN 2027-01-08T06:00:00Z"
 

@@ -13,6 +13,7 @@ pub const evening = "07T21:00:00"
 // Its horizon is level. M42 goes behind it just after 01:39, and M81 and Polaris never do.
 pub const backyard_view: [Str; 2] = ["SITE 51.48 -0.12", "HORIZON 0,20"]
 
+pub const m1 = "M1 83.633 22.014"
 pub const m42 = "M42 83.822 -5.391"
 pub const polaris = "Polaris 37.955 89.264"
 
