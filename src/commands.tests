@@ -453,89 +453,3 @@ test "README.md's example is shot at any hour, even on the shortest night" {
   ])
   expect server.send("NEXT").starts_with("EXPOSE 1 {m81} Ha 300 ")
 }
-
-// ## Clouds between nights
-
-const orion = "M42 83.822 -5.391"
-
-// ## Setbacks
-
-// Frame 1 is next. M42 disappears first, so it's chosen unless it's set back.
-fn in_focus(targets: [Str]) -> Server {
-  var server = london(at("07T21:00:00"), targets)
-  expect server.send("OPEN 2027-01-08T06:00:00Z") == "OK"
-  server.focus_on("Ha")
-  server
-}
-
-// Each frame has to be of that target, and gets that report.
-fn Server.shoot(edit self, target: Str, reports: [Str]) {
-  for report in reports {
-    ["EXPOSE", id, offered, ..] = @send("NEXT").words().list() else panic("a frame is offered")
-    expect offered == target
-    expect @send("{report} {id}") == "OK"
-  }
-}
-
-const three_spoiled: [Str; 3] = ["SPOILED", "SPOILED", "SPOILED"]
-
-test "a target that's set back is still shot if nothing else fits, and a kept frame forgives it" {
-  offer = "EXPOSE 4 {orion} Ha 300 2027-01-08T01:34:00Z"
-  var server = in_focus([orion])
-  server.shoot("M42", three_spoiled)
-  expect server.send("NEXT") == offer
-  server.add_target(polaris)
-  server.play([("AGAIN", offer), ("KEPT 4", "OK")])
-  server.shoot("M42", three_spoiled)
-  server.shoot("Polaris", ["KEPT"])
-}
-
-test "spoiled frames are counted across a target's goals and across nights" {
-  var server = in_focus([orion, polaris])
-  server.shoot("M42", ["SPOILED"])
-  server.play([("GOAL M42 Ha 60 9", "OK"), ("GOAL M42 Ha 300 0", "OK")])
-  server.shoot("M42", ["SPOILED"])
-
-  server.now = at("08T21:00:00")
-  server.play([("OPEN 2027-01-09T06:00:00Z", "OK"), ("GOAL M42 Ha 300 9", "OK")])
-  server.focus_on("Ha")
-  server.shoot("M42", ["SPOILED"])
-  server.shoot("Polaris", ["KEPT"])
-}
-
-test "the 30 minutes run from a frame's first report" {
-  var server = in_focus([orion, polaris])
-  server.shoot("M42", ["SPOILED", "SPOILED"])
-  server.expect_frame(3)
-  server.now = at("07T21:10:00")
-  expect server.send("SPOILED 3") == "OK"
-  server.now = at("07T21:39:59")
-  expect server.send("SPOILED 3") == "OK"
-  server.shoot("Polaris", ["KEPT"])
-  server.now = at("07T21:40:00")
-  server.shoot("M42", ["KEPT"])
-}
-
-test "DROP clears a target's count and its setback, but correcting the target doesn't" {
-  var server = in_focus([orion, polaris])
-  server.shoot("M42", three_spoiled)
-  server.add_target("M42 83.8 -5.4")
-  server.shoot("Polaris", ["KEPT"])
-  expect server.send("DROP M42") == "OK"
-  server.add_target(orion)
-  server.shoot("M42", three_spoiled)
-}
-
-test "of the targets that are set back, the one that disappears first is chosen" {
-  var server = in_focus([orion, polaris])
-  server.shoot("M42", three_spoiled)
-  server.shoot("Polaris", three_spoiled)
-  server.shoot("M42", three_spoiled)
-}
-
-// Regulus comes into view at about 21:55.
-test "a target that's set back is shot while the others have to be waited for" {
-  var server = in_focus([orion, "Regulus 152.093 11.967"])
-  server.shoot("M42", three_spoiled)
-  server.shoot("M42", ["SPOILED"])
-}

@@ -297,43 +297,6 @@ fn expect_frame_of(connection: Str, id: Int, target: Str) {
   expect send(connection, "NEXT").words().list()[..3].join(" ") == "EXPOSE {id} {target}"
 }
 
-test "a target whose frames keep spoiling gives way for 30 minutes, even through a power failure" {
-  with_server(() => {
-    set_up_orion()
-    play("before", [
-      ("TARGET Polaris 37.955 89.264", "OK"),
-      ("GOAL Polaris Ha 300 9", "OK"),
-      (open_tonight, "OK"),
-      ("NEXT", "FOCUS {orion} Ha"),
-      ("FOCUSED Ha", "OK"),
-    ])
-    for id in 1..=3 {
-      expect_frame_of("before", id, "M42")
-      set_clock("2027-01-07T21:00:00Z")
-      expect send("before", "SPOILED {id}") == "OK"
-      if id == 2 { expect send("before", "SPOILED 2") == "OK" }
-    }
-
-    play("before", [
-      ("NEXT", "EXPOSE 4 Polaris 37.955 89.264 Ha 300 2027-01-08T05:55:00Z"),
-      ("KEPT 4", "OK"),
-    ])
-    power_loss()
-    start([])
-    for (clock, id, target, report) in [
-      ("21:29:59", 5, "Polaris", "KEPT"),
-      ("21:30:00", 6, "M42", "SPOILED"),
-    ] {
-      set_clock("2027-01-07T{clock}Z")
-      expect_frame_of("after", id, target)
-      expect send("after", "{report} {id}") == "OK"
-    }
-
-    expect_frame_of("after", 7, "Polaris")
-    expect send("after", "GOALS") == "OK 2\nM42 Ha 300 9 0 4\nPolaris Ha 300 9 2 0"
-  })
-}
-
 test "frames that were spoiled under an older build don't count toward a setback" {
   with_old_data(() => {
     play("script", [("NEXT", "PAUSED"), ("CLEAR", "OK"), ("SPOILED 3", "OK")])

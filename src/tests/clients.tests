@@ -91,3 +91,12 @@ pub fn Client.begin_night(edit self, targets: [Str] = [m42]) {
 pub fn Client.expect_frame(edit self, id: Int, target: Str) {
   expect @send("NEXT").starts_with("EXPOSE {id} {target} ")
 }
+
+// Asks for a frame for each of these reports, and sends it. Each frame has to be of that target.
+pub fn Client.shoot(edit self, target: Str, reports: [Str]) {
+  for report in reports {
+    ["EXPOSE", id, offered, ..] = @send("NEXT").words().list() else panic("a frame is offered")
+    expect offered == target
+    @tell("{report} {id}")
+  }
+}
