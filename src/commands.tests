@@ -212,184 +212,7 @@ test "a corrected target keeps its totals, and is shot where it is now" {
 
 // ## The moon
 
-test "MOON needs only a site, and says where the moon is even when it's down" {
-  (day, expected) = each((19, "195.0 65.2 90"), (28, "84.8 -26.9 56"))
-  var server = server_after(["SITE 51.48 -0.12"])
-  reply = server.send("MOON 2027-01-{day}T22:00:00Z")
-  ["MOON", azimuth, altitude, percent] = reply.words().list() else panic("it has three figures")
-  expect "{in_tenths(azimuth)} {in_tenths(altitude)} {percent}" == expected
-}
-
-fn in_tenths(angle: Str) -> Text { (angle.to_float() else panic("it's a number")).to_fixed(1) }
-
-test "a malformed limit is told what's wrong, and leaves the old one" {
-  (words, refusal) = each(
-    ("L 40,180 40,60", "unsorted"),
-    ("L 10,60 40,90 39,180", "unsorted"),
-    ("L 101,60", "bad_number"),
-    ("L -1,60", "bad_number"),
-    ("L 10.5,60", "bad_number"),
-    ("L ,60", "bad_number"),
-    ("L 10,181", "bad_angle"),
-    ("L 10,-0.000001", "bad_angle"),
-    ("L 10,", "bad_angle"),
-    ("L 10", "bad_angle"),
-    ("L 10,60,70", "bad_angle"),
-    ("L OFF 10,60", "bad_angle"),
-    ("L off", "bad_angle"),
-    ("L", "arguments"),
-    ("OFF", "arguments"),
-    ("", "arguments"),
-    ("L\u{1b} 10,60", "bad_name"),
-  )
-  var server = server_after(["MOONLIMIT L 10,60 40,180"])
-  server.play([("MOONLIMIT {words}", "ERR {refusal}"), ("MOONLIMITS", "OK 1\nL 10,60 40,180")])
-}
-
-test "limits are replaced whole, listed in order of bytes, and outlast DROP" {
-  var server = server_after(["TARGET M81 149 69", "GOAL M81 L 60 5", "MOONLIMIT L 10,60 40,180"])
-  for limit in ["Hα 0,0", "b 100,180", "Ha 5,5", "L 20,90 30,45", "R 1,1", "R OFF", "SII OFF"] {
-    expect server.send("MOONLIMIT {limit}") == "OK"
-  }
-
-  server.play([
-    ("DROP M81", "OK"),
-    ("MOONLIMITS", "OK 4\nHa 5,5\nHα 0,0\nL 20,90 30,45\nb 100,180"),
-  ])
-}
-
-test "a limit may have ten steps" {
-  var server = Server {}
-  steps = List.filled_by(10, i => "{i},{i}").join(" ")
-  server.play([("MOONLIMIT L {steps}", "OK"), ("MOONLIMIT L {steps} 10,10", "ERR full")])
-}
-
-test "there's room for 100 limits, which can still be changed or removed" {
-  var server = Server {}
-  for i in 0..100 { expect server.send("MOONLIMIT f{i} 10,60") == "OK" }
-  server.play([
-    ("MOONLIMIT L 10,60", "ERR full"),
-    ("MOONLIMIT L OFF", "OK"),
-    ("MOONLIMIT f0 20,30", "OK"),
-    ("MOONLIMIT f0 OFF", "OK"),
-    ("MOONLIMIT L 10,60", "OK"),
-  ])
-}
-
-// The clock stands at 21:00 on that day of January 2027. Each goal is a target and a filter.
-fn moonlit_night(day: Int, ends: Str, goals: [Str]) -> Server {
-  var server = server_after([
-    "SITE 51.48 -0.12",
-    "HORIZON 0,20",
-    "TARGET M81 148.888333 69.065278",
-    "TARGET M42 83.822 -5.391",
-    "TARGET M1 83.633 22.014",
-  ])
-  for goal in goals { expect server.send("GOAL {goal} 300 9") == "OK" }
-  server.now = at("{day.zero_pad(2)}T21:00:00")
-  expect server.send("OPEN 2027-01-{ends}Z") == "OK"
-  server
-}
-
 const m81 = "M81 148.888333 69.065278"
-
-// The half moon goes behind the outline at about 22:50, and sets just before 01:10.
-test "the script waits for moonset, unless the moon is too thin or another filter can stand it" {
-  var server = moonlit_night(15, "16T06:00:00", ["M81 L"])
-  server.play([
-    ("MOONLIMIT L 30,180", "OK"),
-    ("NEXT", "WAIT 2027-01-16T01:10:00Z"),
-    ("MOONLIMIT L 70,180", "OK"),
-    ("NEXT", "FOCUS {m81} L"),
-    ("MOONLIMIT L 30,180", "OK"),
-    ("GOAL M81 Ha 300 9", "OK"),
-    ("NEXT", "FOCUS {m81} Ha"),
-  ])
-}
-
-test "the night is done if it ends before moonset" {
-  var server = moonlit_night(15, "15T23:00:00", ["M81 L"])
-  server.play([("MOONLIMIT L 30,180", "OK"), ("NEXT", "DONE")])
-}
-
-// The moon rises just after 22:31.
-test "luminance gets its turn before moonrise" {
-  var server = moonlit_night(26, "27T06:00:00", ["M81 L", "M42 Ha"])
-  server.play([
-    ("NEXT", "FOCUS M42 83.822 -5.391 Ha"),
-    ("FOCUSED Ha", "OK"),
-    ("NEXT", "EXPOSE 1 M42 83.822 -5.391 Ha 300 2027-01-27T00:19:00Z"),
-    ("KEPT 1", "OK"),
-    ("MOONLIMIT L 30,180", "OK"),
-    ("NEXT", "FOCUS {m81} L"),
-    ("FOCUSED L", "OK"),
-    ("NEXT", "EXPOSE 2 {m81} L 300 2027-01-26T22:26:00Z"),
-  ])
-}
-
-// The moon is 90 percent lit, 6 degrees from M1 and 57 from M81.
-test "every step that the moon has reached applies, and no other" {
-  (steps, target) = each(
-    ("20,3 80,30", "M81"),
-    ("20,3 95,30", "M1"),
-    ("20,30 80,3", "M81"),
-    ("90,30", "M81"),
-    ("91,30", "M1"),
-  )
-  var server = moonlit_night(19, "19T23:00:00", ["M81 Ha", "M1 Ha"])
-  expect server.send("MOONLIMIT Ha {steps}") == "OK"
-  expect server.send("NEXT").starts_with("FOCUS {target} ")
-}
-
-test "a tie goes to the filter with the largest degrees in any step, even at new moon" {
-  var server = moonlit_night(7, "08T06:00:00", ["M81 Ha", "M81 L"])
-  server.play([
-    ("NEXT", "FOCUS {m81} Ha"),
-    ("FOCUSED Ha", "OK"),
-    ("MOONLIMIT Ha 50,30", "OK"),
-    ("MOONLIMIT L 30,180", "OK"),
-    ("NEXT", "FOCUS {m81} L"),
-    ("MOONLIMIT L OFF", "OK"),
-    ("NEXT", "FOCUS {m81} Ha"),
-    ("MOONLIMIT L 10,5 20,31 30,5", "OK"),
-    ("NEXT", "FOCUS {m81} L"),
-  ])
-}
-
-test "if their largest degrees are equal, the filter in place stays" {
-  (ha, luminance) = each(("50,30", "10,5 90,30"), ("0,0", "OFF"))
-  var server = moonlit_night(7, "08T06:00:00", ["M81 L"])
-  server.play([
-    ("NEXT", "FOCUS {m81} L"),
-    ("GOAL M81 Ha 300 9", "OK"),
-    ("MOONLIMIT Ha {ha}", "OK"),
-    ("MOONLIMIT L {luminance}", "OK"),
-    ("NEXT", "FOCUS {m81} L"),
-  ])
-}
-
-test "a goal that disappears sooner still goes before one with a wider limit" {
-  var server = moonlit_night(7, "08T06:00:00", ["M81 L", "M42 Ha"])
-  server.play([("MOONLIMIT L 30,180", "OK"), ("NEXT", "FOCUS M42 83.822 -5.391 Ha")])
-}
-
-test "a new limit leaves the frame that's out, the pause and the focus as they were" {
-  var server = moonlit_night(15, "16T06:00:00", ["M81 L"])
-  server.play([("NEXT", "FOCUS {m81} L"), ("FOCUSED L", "OK")])
-  server.expect_frame(1)
-  server.play([
-    ("CLOUDS", "OK"),
-    ("MOONLIMIT L 30,180", "OK"),
-    ("NEXT", "REPORT 1"),
-    ("KEPT 1", "OK"),
-    ("GOALS", "OK 1\nM81 L 300 9 1 0"),
-    ("NEXT", "PAUSED"),
-    ("CLEAR", "OK"),
-    ("NEXT", "WAIT 2027-01-16T01:10:00Z"),
-    ("MOONLIMIT L OFF", "OK"),
-  ])
-  server.expect_frame(2)
-}
 
 // ## The sun
 

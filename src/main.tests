@@ -32,20 +32,6 @@ test "a target survives a power failure" {
   })
 }
 
-test "moon limits survive a power failure, and so does removing one" {
-  with_server(() => {
-    for limit in ["L 10,60 40,180", "Ha 50,22:30:00", "R 10,60", "R OFF", "SII OFF"] {
-      expect send("before", "MOONLIMIT {limit}") == "OK"
-    }
-
-    expect send("before", "MOONLIMIT L 40,180 40,60")
-      == "ERR unsorted each step's percent has to be larger than the one before"
-    power_loss()
-    start([])
-    expect send("after", "MOONLIMITS") == "OK 2\nHa 50,22.5\nL 10,60 40,180"
-  })
-}
-
 test "a refusal leaves the connection open, unless the line wasn't a command" {
   with_server(() => {
     expect send("script", "TARGET M81") == "ERR arguments that's the wrong number of arguments"

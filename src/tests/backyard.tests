@@ -15,6 +15,7 @@ pub const backyard_view: [Str; 2] = ["SITE 51.48 -0.12", "HORIZON 0,20"]
 
 pub const m1 = "M1 83.633 22.014"
 pub const m42 = "M42 83.822 -5.391"
+pub const m81 = "M81 148.888333 69.065278"
 pub const polaris = "Polaris 37.955 89.264"
 
 // A target has this goal unless a test gives it another.
