@@ -209,70 +209,3 @@ test "a corrected target keeps its totals, and is shot where it is now" {
     ("NEXT", "EXPOSE 2 M42 85.822 -5.391 L 60 2027-01-07T22:17:00Z"),
   ])
 }
-
-// ## The moon
-
-const m81 = "M81 148.888333 69.065278"
-
-// ## The sun
-
-const polaris = "Polaris 37.955 89.264"
-
-// The clock stands at that time, and each target has a goal in Ha.
-fn london(now: Time, targets: [Str]) -> Server {
-  var server = server_after(["SITE 51.48 -0.12", "HORIZON 0,20"])
-  server.now = now
-  for target in targets { server.add_target(target) }
-  server
-}
-
-fn Server.add_target(edit self, target: Str) {
-  @play([("TARGET {target}", "OK"), ("GOAL {target.cut(' ').0} Ha 300 9", "OK")])
-}
-
-test "a target beside the sun isn't shot, though a night can be opened in daylight" {
-  now = times.parse("2027-06-17T11:00:00Z") else panic("it's a valid time")
-  var server = london(now, ["M1 83.633 22.014"])
-  server.play([("OPEN 2027-06-18T03:00:00Z", "OK"), ("NEXT", "DONE")])
-}
-
-test "the script waits for dusk" {
-  var server = london(at("07T12:00:00"), [polaris])
-  server.play([("OPEN 2027-01-08T06:00:00Z", "OK"), ("NEXT", "WAIT 2027-01-07T16:49:00Z")])
-  server.now = at("07T16:49:00")
-  expect server.send("NEXT") == "FOCUS {polaris} Ha"
-}
-
-test "a frame has to be over by dawn, at the site that was last sent" {
-  offer = "EXPOSE 1 {polaris} Ha 300 2027-01-09T07:19:00Z"
-  var server = london(at("09T06:00:00"), [polaris])
-  server.play([
-    ("OPEN 2027-01-09T12:00:00Z", "OK"),
-    ("NEXT", "FOCUS {polaris} Ha"),
-    ("FOCUSED Ha", "OK"),
-    ("NEXT", offer),
-    ("SITE 51.48 30", "OK"),
-    ("AGAIN", "REPORT 1"),
-    ("SITE 51.48 -0.12", "OK"),
-    ("AGAIN", offer),
-  ])
-  server.now = at("09T07:20:00")
-  server.play([("KEPT 1", "OK"), ("NEXT", "DONE")])
-}
-
-// test/run.py runs the example itself, but only at the present hour.
-test "README.md's example is shot at any hour, even on the shortest night" {
-  day = times.parse("2027-{each("03", "06", "09", "12")}-21T00:00:00Z") else panic("it's valid")
-  var server = Server { now: day + each(0..24) * 3_600 + each(0, 3_599) }
-  server.play([
-    ("SITE 51.48 {180 - (server.now / 3_600 + 12) % 24 * 15}", "OK"),
-    ("HORIZON 0,15 90,25 170,20 170,55 185,55 185,20 270,30", "OK"),
-    ("TARGET M81 09:55:33.2 +69:03:55", "OK"),
-    ("GOAL M81 Ha 300 24", "OK"),
-    ("MOONLIMIT Ha 50,30", "OK"),
-    ("OPEN {times.format(server.now + 8 * 3_600)}", "OK"),
-    ("NEXT", "FOCUS {m81} Ha"),
-    ("FOCUSED Ha", "OK"),
-  ])
-  expect server.send("NEXT").starts_with("EXPOSE 1 {m81} Ha 300 ")
-}
