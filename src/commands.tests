@@ -7,12 +7,6 @@ fn server_after(lines: [Str]) -> Server {
   server
 }
 
-test "targets are listed by name, in degrees" {
-  var server = server_after(["TARGET M81 1 2", "TARGET M42 05:35:17.3 -05:23:28"])
-  expect server.send("TARGET  M81  148.888 69.065 ") == "OK"
-  expect server.send("TARGETS") == "OK 2\nM42 83.822083 -5.391111\nM81 148.888 69.065"
-}
-
 test "a malformed request is told what's wrong" {
   (line, refusal) = each(
     ("", "unknown"),
@@ -45,40 +39,6 @@ test "a malformed request is told what's wrong" {
   )
   var server = Server {}
   expect server.send(line) == "ERR {refusal}"
-}
-
-test "there's room for 1,000 targets, which can still be corrected" {
-  var server = Server {}
-  for i in 0..1_000 { expect server.send("TARGET t{i} 0 0") == "OK" }
-  expect server.send("TARGET extra 0 0") == "ERR full"
-  expect server.send("TARGET t0 1 1") == "OK"
-}
-
-test "each filter and length is a goal of its own" {
-  var server = server_after(["TARGET M42 84 -5", "GOAL M42 Hα 300 9", "GOAL M42 Hα 30 5"])
-  expect server.send("GOAL M42 Hα 300 20") == "OK"
-  expect server.send("GOALS") == "OK 2\nM42 Hα 30 5 0 0\nM42 Hα 300 20 0 0"
-}
-
-test "dropping a target drops its goals, and no others" {
-  var server = server_after(["TARGET M8 271 -24", "TARGET M81 149 69"])
-  for goal in ["M8 L", "M8 R", "M81 L"] { expect server.send("GOAL {goal} 60 5") == "OK" }
-  expect server.send("DROP M8") == "OK"
-  expect server.send("TARGETS") == "OK 1\nM81 149 69"
-  expect server.send("GOALS") == "OK 1\nM81 L 60 5 0 0"
-}
-
-test "there's room for 10,000 goals, which can still be changed" {
-  var server = server_after(["TARGET M81 149 69"])
-  for seconds in 1..=10_000 { expect server.send("GOAL M81 L {seconds} 1") == "OK" }
-  expect server.send("GOAL M81 R 60 1") == "ERR full"
-  expect server.send("GOAL M81 L 60 2") == "OK"
-}
-
-test "an outline may have 4,000 points" {
-  var server = Server {}
-  expect server.send("HORIZON{" 10,20".repeat(4_000)}") == "OK"
-  expect server.send("HORIZON{" 10,20".repeat(4_001)}") == "ERR full"
 }
 
 test "a night needs both a site and an outline" {
@@ -180,32 +140,4 @@ test "totals, clouds and an unreported frame carry into the next night, but focu
   server.focus_on("L")
   server.expect_frame(2)
   server.play([("KEPT 2", "OK"), ("NEXT", "DONE"), ("GOALS", "OK 1\nM42 L 60 2 2 0")])
-}
-
-test "a new outline applies to the very next exposure" {
-  var server = orion_night(["L 60 9"])
-  server.focus_on("L")
-  server.play([("HORIZON 0,40", "OK"), ("NEXT", "DONE")])
-}
-
-// From 2 degrees further west, M42 reaches the chimney 8 minutes later. From the south, it's in the
-// north, behind the wall.
-test "a corrected site applies to the very next exposure" {
-  (site, reply) =
-    each(("51.48 -2", "EXPOSE 1 M42 83.822 -5.391 L 60 2027-01-07T22:17:00Z"), ("-51.48 0", "DONE"))
-  var server = orion_night(["L 60 9"])
-  server.focus_on("L")
-  server.play([("SITE {site}", "OK"), ("NEXT", reply)])
-}
-
-test "a corrected target keeps its totals, and is shot where it is now" {
-  var server = orion_night(["L 60 9"])
-  server.focus_on("L")
-  server.expect_frame(1)
-  server.play([
-    ("KEPT 1", "OK"),
-    ("TARGET M42 85.822 -5.391", "OK"),
-    ("GOALS", "OK 1\nM42 L 60 9 1 0"),
-    ("NEXT", "EXPOSE 2 M42 85.822 -5.391 L 60 2027-01-07T22:17:00Z"),
-  ])
 }

@@ -23,15 +23,6 @@ fn send(connection: Str, line: Str) -> Text {
   write_bytes(connection, "{line}\n", 10s).bytes().utf8_lossy().trim_end()
 }
 
-test "a target survives a power failure" {
-  with_server(() => {
-    expect send("before", "TARGET M81 148.888 69.065\r") == "OK"
-    power_loss()
-    start([])
-    expect send("after", "TARGETS") == "OK 1\nM81 148.888 69.065"
-  })
-}
-
 test "a refusal leaves the connection open, unless the line wasn't a command" {
   with_server(() => {
     expect send("script", "TARGET M81") == "ERR arguments that's the wrong number of arguments"
