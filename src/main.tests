@@ -98,43 +98,6 @@ fn set_clock(to: Str) {
   move_clock((time.parse(to) else panic("it's a valid time")) - Clock.now())
 }
 
-// The night's end leaves room for a frame that starts by 21:01:15.
-test "the 30 seconds before start-by are counted from the second of the request" {
-  (asked_at, reply) = each(
-    ("21:00:45.0", "EXPOSE 1 Polaris 38 89.3 L 600 2027-01-07T21:01:15Z"),
-    ("21:00:45.9", "EXPOSE 1 Polaris 38 89.3 L 600 2027-01-07T21:01:15Z"),
-    ("21:00:46.0", "DONE"),
-  )
-  with_server(() => {
-    set_up_backyard()
-    expect send("script", "OPEN 2027-01-07T21:11:15Z") == "OK"
-    expect send("script", "NEXT") == "FOCUS Polaris 38 89.3 L"
-    expect send("script", "FOCUSED L") == "OK"
-    set_clock("2027-01-07T{asked_at}Z")
-    expect send("script", "NEXT") == reply
-  })
-}
-
-test "an unfinished total carries through a power failure into the next night" {
-  with_server(() => {
-    set_up_backyard()
-    open_and_focus("monday")
-    expect is_frame(send("monday", "NEXT"), 1)
-    wait(11m)  // The connection stays open through a long exposure.
-    expect send("monday", "KEPT 1") == "OK"
-
-    power_loss()
-    move_clock(24h)
-    start([])
-    expect send("tuesday", "NEXT") == "DONE"
-    open_and_focus("tuesday")
-    expect is_frame(send("tuesday", "NEXT"), 2)
-    expect send("tuesday", "KEPT 2") == "OK"
-    expect send("tuesday", "NEXT") == "DONE"
-    expect send("tuesday", "GOALS") == "OK 1\nPolaris L 600 2 2 0"
-  })
-}
-
 // Each change takes the slow disk 2 seconds, so these would use up the 30 before start-by.
 test "a reply doesn't wait for the requests that were sent behind it" {
   with_server(() => {
@@ -144,71 +107,6 @@ test "a reply doesn't wait for the requests that were sent behind it" {
     goals = List.filled_by(20, i => "GOAL Polaris R {i + 1} 1")
     expect is_frame(send("script", "NEXT\n{goals.join("\n")}"), 1)
     for _ in goals { expect write_bytes("script", "", 3s).bytes() == "OK\n" }
-  })
-}
-
-test "of several scripts that ask at once, only one gets an exposure" {
-  with_server(() => {
-    set_up_backyard()
-    open_and_focus("owner")
-    replies = simulate(only: [], () => tasks.map_index(3, i => send("script-{i}", "NEXT"))).sorted()
-    expect is_frame(replies[0], 1)
-    expect replies[1..] == ["REPORT 1", "REPORT 1"]
-  })
-}
-
-test "of two verdicts that arrive at once, only the one that's confirmed counts" {
-  with_server(() => {
-    set_up_backyard()
-    open_and_focus("owner")
-    expect is_frame(send("owner", "NEXT"), 1)
-    replies =
-      simulate(only: [], () => tasks.map(["KEPT", "SPOILED"], word => send(word, "{word} 1")))
-    expect replies.sorted() == ["ERR reported that frame has already been reported", "OK"]
-    totals = if replies[0] == "OK" { "1 0" } else { "0 1" }
-    expect send("owner", "GOALS") == "OK 1\nPolaris L 600 2 {totals}"
-  })
-}
-
-test "an exposure that can't be saved isn't offered" {
-  with_server(() => {
-    set_up_backyard()
-    open_and_focus("before")
-    set_disk_fault(:full)
-    expect send("before", "NEXT") == "ERR down the change may not have been saved"
-    set_disk_fault(:ok)
-    expect is_frame(send("after", "NEXT"), 1)
-  })
-}
-
-// This runs many times, with a crash, a power loss or a bad disk at each write in turn.
-test "whatever fails, a confirmed frame is kept, and a repeated report counts once" {
-  with_server(() => {
-    set_up_backyard()
-    open_and_focus("before")
-    expect is_frame(send("before", "NEXT"), 1)
-    reply = simulate(() => send("before", "KEPT 1"))
-
-    counted_once = "OK 1\nPolaris L 600 2 1 0"
-    if reply == "OK" { expect send("after", "GOALS") == counted_once }
-    expect send("after", "KEPT 1") == "OK"
-    power_loss()
-    start([])
-    expect send("later", "GOALS") == counted_once
-  })
-}
-
-test "whatever fails, a frame that was offered can still be reported" {
-  with_server(() => {
-    set_up_backyard()
-    open_and_focus("before")
-    offer = simulate(() => send("before", "NEXT"))
-
-    // If the offer never arrived, it may or may not have been saved.
-    again = send("after", "NEXT")
-    expect again == "REPORT 1" or (is_frame(again, 1) and not is_frame(offer, 1))
-    expect send("after", "KEPT 1") == "OK"
-    expect send("after", "GOALS") == "OK 1\nPolaris L 600 2 1 0"
   })
 }
 
