@@ -5,10 +5,10 @@ for."""
 import math
 import os
 import resource
+import shutil
 import socket
 import subprocess
 import time
-import zipfile
 from contextlib import contextmanager
 from datetime import datetime, timedelta, timezone
 from pathlib import Path
@@ -149,29 +149,18 @@ with running_server("--data", "garden", umask=0):
     second = subprocess.run([*COMMAND, "--data", "shed"], timeout=60)
     assert second.returncode == 1, "a server whose port is taken should fail"
 
-# The last build that had no moon limits saved this, after one kept frame.
-with zipfile.ZipFile(Path(__file__).with_name("before-moon-limits.zip")) as archive:
-    archive.extractall("attic")
+for saved in sorted((Path(__file__).parents[1] / "src/tests/old_data").iterdir()):
+    shutil.copytree(saved, saved.name)
+    with running_server("--data", saved.name):
+        owner = Client()
+        goals = owner.listing("GOALS")
+        assert goals, f"{saved.name} opened with no goals"
+        owner.expect("MOONLIMIT L 30,180")
 
-with running_server("--data", "attic"):
-    owner = Client()
-    owner.expect("MOONLIMITS", "OK 0")
-    owner.expect("MOONLIMIT L 30,180")
-
-with running_server("--data", "attic"):
-    owner = Client()
-    assert owner.listing("GOALS") == ["M81 L 300 9 1 0"]
-    assert owner.listing("MOONLIMITS") == ["L 30,180"]
-
-# The last build that had no AGAIN saved this, and was killed with frame 1 unreported.
-with zipfile.ZipFile(Path(__file__).with_name("before-again.zip")) as archive:
-    archive.extractall("cellar")
-
-with running_server("--data", "cellar"):
-    script = Client()
-    script.expect("AGAIN", "REPORT 1")
-    script.expect("KEPT 1")
-    assert script.listing("GOALS") == ["M81 L 300 9 1 0"]
+    with running_server("--data", saved.name):
+        owner = Client()
+        assert owner.listing("GOALS") == goals, saved.name
+        assert "L 30,180" in owner.listing("MOONLIMITS"), saved.name
 
 with running_server("--data", "example"):
     readme = (Path(__file__).parents[1] / "README.md").read_text()

@@ -6,7 +6,7 @@ import ./clients { Client, Server, connection, set_clock }
 
 with scenarios
 
-const clock_refusal = "ERR clock the clock has been set back since the night was opened"
+pub const clock_refusal = "ERR clock the clock has been set back since the night was opened"
 
 // ## Over a day before the night's end
 

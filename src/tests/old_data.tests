@@ -1,0 +1,92 @@
+// Data that older builds really saved. Each folder in old_data/ is named for the commit that was
+// built, and leaves out state.room, which holds only zeros. test/run.py opens them all too.
+import server/scenarios { kill, move_clock, power_loss, start }
+import ../main { with_saved_data }
+import ./backyard { at, m42, polaris }
+import ./clock { clock_refusal }
+import ./clients { Client, connection, set_clock }
+
+with scenarios
+
+// ## Before moon limits
+
+// It has a goal for M81, with one frame kept.
+const before_moon_limits = embed "old_data/c234b60-before-moon-limits/"
+
+test "data from before moon limits keeps its totals, and can be given limits" {
+  with_saved_data(before_moon_limits, () => {
+    start([])
+    connection("before").play([("MOONLIMITS", "OK 0"), ("MOONLIMIT L 30,180", "OK")])
+    kill()
+    start([])
+    connection("after").play([("GOALS", "OK 1\nM81 L 300 9 1 0"), ("MOONLIMITS", "OK 1\nL 30,180")])
+  })
+}
+
+// ## Before AGAIN
+
+// It has a goal for M81, and its server was killed with frame 1 unreported.
+const before_again = embed "old_data/507b7e8-before-again/"
+
+test "a frame that was offered before there was an AGAIN can only be reported" {
+  with_saved_data(before_again, () => {
+    start([])
+    connection("script")
+      .play([("AGAIN", "REPORT 1"), ("KEPT 1", "OK"), ("GOALS", "OK 1\nM81 L 300 9 1 0")])
+  })
+}
+
+// ## Before setbacks
+// This build also kept a pause for clouds in the night, and saved no reading of the clock.
+
+// It has the usual goals for M42 and Polaris. Its night is open until 06:00 on 8 January, in focus,
+// and paused after three spoiled frames of M42.
+const before_setbacks = embed "old_data/dde7a9d-before-setbacks/"
+
+test "a pause that an older build saved lasts until CLEAR, however its night ends" {
+  ending = each("it doesn't", "it's closed", "it runs out")
+  with_saved_data(before_setbacks, () => {
+    start([])
+    var before = connection("before"), after = connection("after")
+    expect before.send("NEXT") == "PAUSED"
+    if ending == "it's closed" {
+      before.tell("CLOSE")
+      before.open()
+    } else if ending == "it runs out" {
+      move_clock(24h)
+      before.open(ends: "09T06:00:00")
+    }
+
+    power_loss()
+    start([])
+    after.play([("NEXT", "PAUSED"), ("CLEAR", "OK")])
+    expect after.send("NEXT").contains(" {m42} Ha")
+  })
+}
+
+test "a night that an older build saved has no clock reading until its next frame" {
+  with_saved_data(before_setbacks, () => {
+    start([])
+    var script = connection("script")
+    set_clock(at("07T12:00:00"))
+    script.play([("CLEAR", "OK"), ("NEXT", "WAIT 2027-01-07T16:49:00Z")])
+    set_clock(at("07T21:00:00"))
+    script.expect_frame(4, m42)
+    set_clock(at("07T20:54:59"))
+    script.play([("KEPT 4", "OK"), ("NEXT", clock_refusal)])
+  })
+}
+
+test "frames that were spoiled under an older build don't count toward a setback" {
+  with_saved_data(before_setbacks, () => {
+    start([])
+    var script = connection("script")
+    script.play([("NEXT", "PAUSED"), ("CLEAR", "OK"), ("SPOILED 3", "OK")])
+    for id in 4..=6 {
+      script.expect_frame(id, m42)
+      script.tell("SPOILED {id}")
+    }
+
+    script.expect_frame(7, polaris)
+  })
+}

@@ -1,0 +1,1 @@
+tAÀh©Ž¯™’ò!ðc] O§,ò,,‹’ë†{ºÈÐè
