@@ -1,20 +1,26 @@
 #!/usr/bin/env python3
-"""Runs the built server on real sockets: the largest plan that it allows, a kill, a shutdown,
-its data folder, older builds' data, README.md's example, and more connections than it has room
-for."""
+"""Checks what only the built server can show: its speed on the largest plan, its real files and
+sockets, and README.md's example. Each check starts in an empty folder of its own."""
 import math
 import os
 import resource
 import shutil
 import socket
 import subprocess
+import sys
+import tempfile
 import time
+import traceback
 from contextlib import contextmanager
 from datetime import datetime, timedelta, timezone
 from pathlib import Path
 
 PORT = int(os.environ["PORT"])
 COMMAND = [os.environ["PROGRAM"], "--port", str(PORT)]
+PROJECT = Path(__file__).resolve().parents[1]
+
+
+# Talking to the server
 
 
 class Client:
@@ -48,6 +54,11 @@ def running_server(*flags, **options):
         server.wait()
 
 
+# The largest plan
+
+FIRST = f"{0:064}"  # The name of its first target, and of its first filter.
+
+
 def is_surely_dark(site, at):
     """This is good to 5 degrees, so it asks for the sun to be 12 below the horizon."""
     latitude, longitude = map(math.radians, site)
@@ -75,7 +86,8 @@ def move_to_hardest_site(client):
 
 
 def load_largest_plan(client):
-    """No target is ever behind the outline, and the night is the longest that there can be."""
+    """No target is ever behind the outline, and the night is the longest that there can be. It's
+    left in focus, so frame 1 is next."""
     move_to_hardest_site(client)
     points = (f"{i * 0.09:.15f},{-89 + i % 7:.15f}" for i in range(4000))
     client.expect("HORIZON " + " ".join(points))
@@ -86,6 +98,8 @@ def load_largest_plan(client):
 
     ends = datetime.now(timezone.utc) + timedelta(hours=23, minutes=59)
     client.expect(f"OPEN {ends.isoformat()}")
+    client.expect("NEXT", f"FOCUS {FIRST} 0 80 {FIRST}")
+    client.expect(f"FOCUSED {FIRST}")
 
 
 def set_most_limits(client):
@@ -95,95 +109,136 @@ def set_most_limits(client):
         client.expect(f"MOONLIMIT {band:064} " + " ".join(steps))
 
 
-def timed(client, line):
+def expect_offer(client, line, frame, within):
     began = time.monotonic()
     offer = client.ask(line)
     seconds = time.monotonic() - began
     print(f"{line} took {seconds:.2f} s")
-    return offer, seconds
+    assert offer.startswith(f"EXPOSE {frame} {FIRST} 0 80 {FIRST} 300 "), offer
+    assert seconds < within, f"{line} has to take under {within} s"
+    return offer
 
 
-first = f"{0:064}"  # The name of the first target, and of the first filter.
+# The checks
 
-with running_server():
-    script = Client()
-    load_largest_plan(script)
-    script.expect("NEXT", f"FOCUS {first} 0 80 {first}")
-    script.expect(f"FOCUSED {first}")
 
-    offer, seconds = timed(script, "NEXT")
-    assert offer.startswith(f"EXPOSE 1 {first} 0 80 {first} 300 "), offer
-    assert seconds < 10, "that's too much of the 30 s that a script has to start"
-    script.expect("KEPT 1")
+def the_largest_plan_is_served_in_time_and_outlasts_a_kill():
+    """A script has only 30 seconds to start. With the most limits, NEXT is promised in two."""
+    with running_server():
+        script = Client()
+        load_largest_plan(script)
+        expect_offer(script, "NEXT", frame=1, within=10)
+        script.expect("KEPT 1")
+        set_most_limits(script)
+        offer = expect_offer(script, "NEXT", frame=2, within=2)
 
-    set_most_limits(script)
-    offer, seconds = timed(script, "NEXT")
-    assert offer.startswith(f"EXPOSE 2 {first} 0 80 {first} 300 "), offer
-    assert seconds <= 2, "NEXT is promised in two seconds, with the most limits"
+    with running_server() as server:
+        owners = [Client() for _ in range(20)]
+        for owner in owners:
+            goals = owner.listing("GOALS")
+            assert len(goals) == 10_000 and goals[0] == f"{FIRST} {FIRST} 300 2 1 0", goals[0]
 
-with running_server() as server:
-    owners = [Client() for _ in range(20)]
-    for owner in owners:
-        goals = owner.listing("GOALS")
-        assert len(goals) == 10_000 and goals[0] == f"{first} {first} 300 2 1 0", goals[0]
+        assert len(owners[0].listing("TARGETS")) == 1000
+        assert expect_offer(owners[0], "AGAIN", frame=2, within=10) == offer
+        owners[0].expect("SPOILED 2")
+        owners[0].expect(f"DROP {FIRST}")
+        assert len(owners[1].listing("GOALS")) == 9990
+        assert len(owners[1].listing("MOONLIMITS")) == 100
 
-    assert len(owners[0].listing("TARGETS")) == 1000
-    repeated, seconds = timed(owners[0], "AGAIN")
-    assert repeated == offer, repeated
-    assert seconds < 10, "that's too much of the 30 s that a script has to start"
-    owners[0].expect("SPOILED 2")
-    owners[0].expect(f"DROP {first}")
-    assert len(owners[1].listing("GOALS")) == 9990
-    assert len(owners[1].listing("MOONLIMITS")) == 100
+        server.terminate()
+        assert server.wait(10) == 0, "the server didn't stop cleanly"
 
-    server.terminate()
-    assert server.wait(10) == 0, "the server didn't stop cleanly"
 
-with running_server("--data", "garden", umask=0):
-    owner = Client()
-    assert owner.listing("TARGETS") == [], "it read the default folder"
-    owner.expect("SITE 51.48 0")
-    for path in [Path("garden"), *Path("garden").iterdir()]:
-        assert path.stat().st_mode & 0o077 == 0, f"other users can read where she lives, in {path}"
+def another_data_folder_starts_empty():
+    with running_server():
+        Client().expect("TARGET M81 149 69")
 
-    second = subprocess.run([*COMMAND, "--data", "shed"], timeout=60)
-    assert second.returncode == 1, "a server whose port is taken should fail"
+    with running_server("--data", "other"):
+        assert Client().listing("TARGETS") == [], "it read the default folder"
 
-for saved in sorted((Path(__file__).parents[1] / "src/tests/old_data").iterdir()):
-    shutil.copytree(saved, saved.name)
-    with running_server("--data", saved.name):
-        owner = Client()
-        goals = owner.listing("GOALS")
-        assert goals, f"{saved.name} opened with no goals"
-        owner.expect("MOONLIMIT L 30,180")
 
-    with running_server("--data", saved.name):
-        owner = Client()
-        assert owner.listing("GOALS") == goals, saved.name
-        assert "L 30,180" in owner.listing("MOONLIMITS"), saved.name
+def only_its_user_can_read_the_data():
+    with running_server("--data", "private", umask=0):
+        Client().expect("SITE 51.48 0")
+        for path in [Path("private"), *Path("private").iterdir()]:
+            assert path.stat().st_mode & 0o077 == 0, f"other users can read the site, in {path}"
 
-with running_server("--data", "example"):
-    readme = (Path(__file__).parents[1] / "README.md").read_text()
+
+def a_server_whose_port_is_taken_fails():
+    with running_server():
+        assert subprocess.run([*COMMAND, "--data", "other"], timeout=60).returncode == 1
+
+
+def older_data_opens_and_can_be_changed():
+    """src/tests/old_data.tests checks what each of these holds."""
+    for saved in sorted((PROJECT / "src/tests/old_data").iterdir()):
+        shutil.copytree(saved, saved.name)
+        with running_server("--data", saved.name):
+            owner = Client()
+            goals = owner.listing("GOALS")
+            assert goals, f"{saved.name} opened with no goals"
+            owner.expect("MOONLIMIT L 30,180")
+
+        with running_server("--data", saved.name):
+            owner = Client()
+            assert owner.listing("GOALS") == goals, saved.name
+            assert "L 30,180" in owner.listing("MOONLIMITS"), saved.name
+
+
+def the_readme_example_runs_as_shown():
+    readme = (PROJECT / "README.md").read_text()
     section = readme.split("## Try it\n")[1].split("\n## ")[0].replace("7624", str(PORT))
     example = "\n".join(line for line in section.splitlines() if line.startswith("    "))
-    replies = subprocess.check_output(["bash", "-c", example], text=True, timeout=60).splitlines()
-    focus, expose = [reply for reply in replies if reply != "OK"]
-    assert focus == "FOCUS M81 148.888333 69.065278 Ha", replies
-    assert expose.startswith("EXPOSE 1 M81 148.888333 69.065278 Ha 300 "), replies
+    with running_server():
+        output = subprocess.check_output(["bash", "-c", example], text=True, timeout=60)
+
+    focus, expose = [reply for reply in output.splitlines() if reply != "OK"]
+    assert focus == "FOCUS M81 148.888333 69.065278 Ha", output
+    assert expose.startswith("EXPOSE 1 M81 148.888333 69.065278 Ha 300 "), output
 
 
-def allow_few_files():
-    resource.setrlimit(resource.RLIMIT_NOFILE, (128, 128))
+def a_full_server_says_so_and_then_makes_room():
+    def allow_few_files():
+        resource.setrlimit(resource.RLIMIT_NOFILE, (128, 128))
+
+    with running_server(preexec_fn=allow_few_files):
+        abandoned = []
+        for _ in range(128):
+            abandoned.append(Client())
+            reply = abandoned[-1].ask("TARGETS")
+            if reply != "OK 0":
+                break
+        assert reply == "ERR busy the server has no room for this connection", reply
+
+        time.sleep(6)  # A connection keeps its place for its first 5 seconds of silence.
+        Client().expect("TARGETS", "OK 0")
 
 
-with running_server("--data", "garden", preexec_fn=allow_few_files):
-    abandoned = []
-    for _ in range(128):
-        abandoned.append(Client())
-        reply = abandoned[-1].ask("TARGETS")
-        if reply != "OK 0":
-            break
-    assert reply == "ERR busy the server has no room for this connection", reply
+CHECKS = [
+    the_largest_plan_is_served_in_time_and_outlasts_a_kill,
+    another_data_folder_starts_empty,
+    only_its_user_can_read_the_data,
+    a_server_whose_port_is_taken_fails,
+    older_data_opens_and_can_be_changed,
+    the_readme_example_runs_as_shown,
+    a_full_server_says_so_and_then_makes_room,
+]
 
-    time.sleep(6)  # A connection keeps its place for its first 5 seconds of silence.
-    Client().expect("TARGETS", "OK 0")
+
+def main():
+    top = os.getcwd()
+    failed = []
+    for check in CHECKS:
+        print(f"Checking {check.__name__}", flush=True)
+        os.chdir(tempfile.mkdtemp(dir=top))
+        try:
+            check()
+        except Exception:
+            traceback.print_exc()
+            failed.append(check.__name__)
+
+    if failed:
+        sys.exit("Failed: " + ", ".join(failed))
+
+
+main()
