@@ -1,6 +1,5 @@
-import math { tau }
 import random
-import time
+import ./tests/astronomy { Vector, cos, eclipses, in_degrees, random_site, sin, vector }
 
 const centuries_to_1992_04_12 = (2_448_724.5 - 2_451_545.0) / 36_525.0
 
@@ -20,15 +19,10 @@ test "the lit fraction matches Meeus's example 48.a" {
   expect (lit - 0.6786).abs() < 0.0005
 }
 
-// These are the time, the place and the sun's altitude at greatest eclipse, from NASA's tables.
 test "a new moon is where the sun is, during a total eclipse" {
-  (when, latitude, longitude, altitude) = each(
-    ("2017-08-21T18:25:32Z", 36_970_000, -87_670_000, 63.9),
-    ("2021-12-04T07:33:28Z", -76_780_000, -46_200_000, 17.2),
-    ("2024-04-08T18:17:16Z", 25_290_000, -104_140_000, 69.8),
-  )
-  moon = seen_from(Site { latitude, longitude }, time.parse(when) else panic("it's a valid time"))
-  expect is_near(sky.radians(moon.direction.altitude), altitude, 0.1)
+  eclipse = each(eclipses())
+  moon = seen_from(eclipse.site, eclipse.at)
+  expect is_near(sky.radians(moon.direction.altitude), eclipse.altitude, 0.1)
   expect moon.percent == 0
 }
 
@@ -39,35 +33,6 @@ test "it has an answer for any site and time" (site: Site, at: Moment) {
 // ## A second method
 // It solves Kepler's equation for each orbit, as in Schlyter's "How to compute planetary
 // positions", and subtracts the site as a vector. It shares no code with the server.
-
-data Vector { x: F64, y: F64, z: F64 }
-
-fn Vector.dot(self, other: Vector) -> F64 { @x * other.x + @y * other.y + @z * other.z }
-
-fn Vector.minus(self, other: Vector) -> Vector {
-  Vector { x: @x - other.x, y: @y - other.y, z: @z - other.z }
-}
-
-fn Vector.cosine_to(self, other: Vector) -> F64 {
-  @dot(other) / (@dot(self) * other.dot(other)).sqrt()
-}
-
-fn Vector.tilted(self, degrees: F64) -> Vector {
-  Vector {
-    x: @x,
-    y: @y * cos(degrees) - @z * sin(degrees),
-    z: @y * sin(degrees) + @z * cos(degrees),
-  }
-}
-
-fn sin(degrees: F64) -> F64 { (degrees / 360.0 * tau).sin() }
-
-fn cos(degrees: F64) -> F64 { (degrees / 360.0 * tau).cos() }
-
-fn vector(around: F64, above: F64, length: F64 = 1.0) -> Vector {
-  across = length * cos(above)
-  Vector { x: across * cos(around), y: across * sin(around), z: length * sin(above) }
-}
 
 // Returns the true anomaly, and the distance as a share of the semi-major axis.
 fn solve_orbit(mean_anomaly: F64, eccentricity: F64) -> (F64, F64) {
@@ -120,8 +85,8 @@ fn second_opinion(site: Site, unix_seconds: Int) -> (Vector, F64) {
   moon = vector(longitude, latitude, radii).tilted(tilt)
   sun = vector(sun_true + sun_perigee, 0.0, 23_455.0 * sun_distance).tilted(tilt)
 
-  north = F64(site.latitude) / 1e6
-  meridian = sun_perigee + sun_mean + 180.0 + 360.0 * day + F64(site.longitude) / 1e6
+  north = in_degrees(site.latitude)
+  meridian = sun_perigee + sun_mean + 180.0 + 360.0 * day + in_degrees(site.longitude)
   from_site = moon.minus(vector(meridian, north))
   direction = Vector {
     x: from_site.dot(vector(meridian, north + 90.0)),
@@ -136,7 +101,7 @@ fn second_opinion(site: Site, unix_seconds: Int) -> (Vector, F64) {
 fn expect_agreement(site: Site, unix_seconds: Int) {
   moon = seen_from(site, Moment.from_seconds(unix_seconds))
   (direction, percent) = second_opinion(site, unix_seconds)
-  seen = vector(F64(moon.direction.azimuth) / 1e6, F64(moon.direction.altitude) / 1e6)
+  seen = vector(in_degrees(moon.direction.azimuth), in_degrees(moon.direction.altitude))
   expect seen.cosine_to(direction) >= cos(0.1)
   expect (F64(moon.percent) - percent).abs() <= 0.6
 }
@@ -151,12 +116,5 @@ test "a second method agrees to a tenth of a degree, from 1970 to 2106" (
 
 test "it also agrees at places and times that are spread evenly" (seed: u32) {
   var rng = random.new(seed)
-  for _ in 0..50 {
-    site = Site {
-      latitude: rng.below(180_000_001) - 90_000_000,
-      longitude: rng.below(360_000_001) - 180_000_000,
-    }
-
-    expect_agreement(site, rng.below(1 << 32))
-  }
+  for _ in 0..50 { expect_agreement(random_site(edit rng), rng.below(1 << 32)) }
 }

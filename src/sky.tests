@@ -1,6 +1,7 @@
 import math { tau }
 import random
 import time
+import ./tests/astronomy { Vector, cos, in_degrees, random_site, vector }
 
 const days_to_1987_04_10_1921 = 2_446_896.30625 - 2_451_545.0
 
@@ -82,42 +83,32 @@ test "a direction is no distance from itself, and half a turn from its opposite"
 // It uses the Earth rotation angle and the pole's X and Y, as in chapter 5 of the IERS Conventions
 // (2010), so it shares no formula or constant with the server.
 
-data Vector { x: F64, y: F64, z: F64 }
-
-fn Vector.dot(self, other: Vector) -> F64 { @x * other.x + @y * other.y + @z * other.z }
-
-fn unit_vector(around: F64, above: F64) -> Vector {
-  Vector { x: above.cos() * around.cos(), y: above.cos() * around.sin(), z: above.sin() }
-}
-
-fn turned(millionths: Int) -> F64 { F64(millionths) / 360e6 * tau }
-
 // Returns how far the target lies to the north (x), to the east (y) and overhead (z).
 fn second_opinion(site: Site, target: Coordinates, unix_seconds: Int) -> Vector {
   days = F64(unix_seconds) / 86_400.0 - 10_957.5
   t = days / 36_525.0
   x = t * (2004.191898 - t * (0.4297829 + t * 0.19861834)) / 1_296_000.0 * tau
   y = -t * (0.025896 + t * 22.4072747) / 1_296_000.0 * tau
-  j2000 = unit_vector(turned(target.right_ascension), turned(target.declination))
+  j2000 = vector(in_degrees(target.right_ascension), in_degrees(target.declination))
   star = Vector {
     x: j2000.dot(Vector { x: 1.0 - x * x / 2.0, y: -x * y / 2.0, z: -x }),
     y: j2000.dot(Vector { x: -x * y / 2.0, y: 1.0 - y * y / 2.0, z: -y }),
     z: j2000.dot(Vector { x, y, z: 1.0 - (x * x + y * y) / 2.0 }),
   }
 
-  meridian = tau * (0.779057273264 + 1.00273781191135448 * days) + turned(site.longitude)
+  meridian = 360.0 * (0.779057273264 + 1.00273781191135448 * days) + in_degrees(site.longitude)
   Vector {
-    x: star.dot(unit_vector(meridian, turned(site.latitude) + tau / 4.0)),
-    y: star.dot(unit_vector(meridian + tau / 4.0, 0.0)),
-    z: star.dot(unit_vector(meridian, turned(site.latitude))),
+    x: star.dot(vector(meridian, in_degrees(site.latitude) + 90.0)),
+    y: star.dot(vector(meridian + 90.0, 0.0)),
+    z: star.dot(vector(meridian, in_degrees(site.latitude))),
   }
 }
 
 fn expect_agreement(site: Site, target: Coordinates, unix_seconds: Int) {
   seen = direction(site, target, Moment.from_seconds(unix_seconds))
-  cosine = unit_vector(turned(seen.azimuth), turned(seen.altitude))
+  cosine = vector(in_degrees(seen.azimuth), in_degrees(seen.altitude))
     .dot(second_opinion(site, target, unix_seconds))
-  expect cosine >= (tau / 1_296_000.0).cos()
+  expect cosine >= cos(1.0 / 3_600.0)
 }
 
 // Generated values lean toward the poles, the equator and the date line.
@@ -131,11 +122,7 @@ test "a second method agrees to a second of arc, from 1970 to 2106" (
 
 test "it also agrees at places that are spread over the Earth and the sky" (seed: u32) {
   var rng = random.new(seed)
-  site = Site {
-    latitude: rng.below(180_000_001) - 90_000_000,
-    longitude: rng.below(360_000_001) - 180_000_000,
-  }
-
+  site = random_site(edit rng)
   target = Coordinates {
     right_ascension: rng.below(360_000_000),
     declination: rng.below(180_000_001) - 90_000_000,

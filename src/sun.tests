@@ -1,22 +1,15 @@
 import random
-import time
 import ./sky { Coordinates }
+import ./tests/astronomy { eclipses, in_degrees, random_site }
 
 test "the longitude matches Meeus's example 25.a" {
   degrees = longitude((2_448_908.5 - 2_451_545.0) / 36_525.0).to_degrees().floor_mod(360.0)
   expect (degrees - 199.90988).abs() < 0.001
 }
 
-// These are from NASA's tables for greatest eclipse, which round the altitude to a tenth.
 test "the sun is as high as it was seen during three eclipses" {
-  (when, north, east, altitude) = each(
-    ("2017-08-21T18:25:32Z", 36_970_000, -87_670_000, 63_900_000),
-    ("2021-12-04T07:33:28Z", -76_780_000, -46_200_000, 17_200_000),
-    ("2024-04-08T18:17:16Z", 25_290_000, -104_140_000, 69_800_000),
-  )
-  at = time.parse(when) else panic("it's a valid time")
-  expect (direction(Site { latitude: north, longitude: east }, at).altitude - altitude).abs()
-    < 70_000
+  eclipse = each(eclipses())
+  expect (in_degrees(direction(eclipse.site, eclipse.at).altitude) - eclipse.altitude).abs() < 0.07
 }
 
 // ## A second method
@@ -58,12 +51,5 @@ test "a second method agrees to 0.02 degrees, from 1970 to 2106" (site: Site, un
 
 test "it also agrees at places and times that are spread evenly" (seed: u32) {
   var rng = random.new(seed)
-  for _ in 0..50 {
-    site = Site {
-      latitude: rng.below(180_000_001) - 90_000_000,
-      longitude: rng.below(360_000_001) - 180_000_000,
-    }
-
-    expect_agreement(site, rng.below(1 << 32))
-  }
+  for _ in 0..50 { expect_agreement(random_site(edit rng), rng.below(1 << 32)) }
 }
