@@ -79,6 +79,20 @@ test "a clock can't creep back in small steps" {
   ])
 }
 
+test "a frame that's issued by a fast clock holds up work until the right one nears its reading" {
+  var server = Server {}
+  server.begin_night()
+  server.now = at("07T23:00:00")
+  server.play([("NEXT", m42_offer(1)), ("KEPT 1", "OK")])
+  for clock in ["07T21:10:00", "07T22:54:59"] {
+    server.now = at(clock)
+    expect server.send("NEXT") == "ERR clock"
+  }
+
+  server.now = at("07T22:55:00")
+  expect server.send("NEXT") == m42_offer(2)
+}
+
 test "a clock that's set back over 300 seconds doesn't get the offer" {
   (clock, is_repeated) = each(
     ("07T20:55:00", true),

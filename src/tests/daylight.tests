@@ -35,6 +35,21 @@ test "a frame has to be over by dawn, at the site that was last sent" {
   server.play([("KEPT 1", "OK"), ("NEXT", "DONE")])
 }
 
+test "in Svalbard, it's dark at midday in January" {
+  var server = Server { now: at("07T11:00:00") }
+  server.set_up([polaris])
+  server.tell("SITE 78.22 15.65")
+  server.open(ends: "07T20:00:00")
+  server.focus_on(polaris)
+  expect server.send("NEXT") == "EXPOSE 1 {polaris} Ha 300 2027-01-07T19:55:00Z"
+}
+
+test "in Svalbard, it's never dark in June" {
+  var server = Server { now: utc("2027-06-21T21:00:00") }
+  server.set_up([polaris])
+  server.play([("SITE 78.22 15.65", "OK"), ("OPEN 2027-06-22T21:00:00Z", "OK"), ("NEXT", "DONE")])
+}
+
 // test/run.py runs the example itself, but only at the present hour.
 test "README.md's example is shot at any hour, even on the shortest night" {
   day = utc("2027-{each("03", "06", "09", "12")}-21T00:00:00")

@@ -10,12 +10,24 @@ test "MOON needs only a site, and says where the moon is even when it's down" {
   (day, expected) = each((19, "195.0 65.2 90"), (28, "84.8 -26.9 56"))
   var server = Server {}
   server.tell("SITE 51.48 -0.12")
-  reply = server.send("MOON 2027-01-{day}T22:00:00Z")
-  ["MOON", azimuth, altitude, percent] = reply.words().list() else panic("it has three figures")
-  expect "{in_tenths(azimuth)} {in_tenths(altitude)} {percent}" == expected
+  expect to_tenths(server.send("MOON 2027-01-{day}T22:00:00Z")) == expected
 }
 
-fn in_tenths(angle: Str) -> Text { (angle.to_float() else panic("it's a number")).to_fixed(1) }
+test "MOON goes by the very second that it's given" {
+  var server = Server {}
+  server.set_up([])
+  reply = server.send("MOON 2027-01-19T22:37:30Z")
+  expect to_tenths(reply) == "212.7 62.9 90"
+  expect to_tenths(server.send("MOON 2027-01-19T22:37:00Z")) == "212.5 62.9 90"
+  expect server.send("MOON 2027-01-19T23:37:30+01:00") == reply
+}
+
+// Returns the figures in a reply to MOON, with its angles to a tenth of a degree.
+fn to_tenths(reply: Str) -> Text {
+  ["MOON", azimuth, altitude, percent] = reply.words().list() else panic("it has three figures")
+  angles = [azimuth, altitude].map(angle => (angle.to_float() else panic("a number")).to_fixed(1))
+  "{angles.join(" ")} {percent}"
+}
 
 // ## Setting limits
 
@@ -42,6 +54,21 @@ test "a malformed limit is told what's wrong, and leaves the old one" {
   var server = Server {}
   server.tell("MOONLIMIT L 10,60 40,180")
   server.play([("MOONLIMIT {words}", "ERR {refusal}"), ("MOONLIMITS", "OK 1\nL 10,60 40,180")])
+}
+
+test "a limit with several faults is refused for the first" {
+  long_name = "f".repeat(65)
+  eleven_steps = " x".repeat(11)
+  var server = Server {}
+  server.set_up([])
+  server.play([
+    ("MOONLIMIT {long_name}", "ERR arguments"),
+    ("MOONLIMIT {long_name}{eleven_steps}", "ERR bad_name"),
+    ("MOONLIMIT L{eleven_steps}", "ERR full"),
+    ("MOONLIMIT L 40,60 10,60 101,60", "ERR bad_number"),
+  ])
+  for i in 0..100 { server.tell("MOONLIMIT f{i} 10,60") }
+  server.play([("MOONLIMIT L 40,60 10,60", "ERR unsorted"), ("MOONLIMIT L 10,60", "ERR full")])
 }
 
 test "limits are replaced whole, listed in order of bytes, and outlast DROP" {

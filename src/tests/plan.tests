@@ -1,7 +1,7 @@
 // The owner's site, outline, targets and goals, and how corrections to them apply.
 import server/scenarios { power_loss, start }
 import ../main { with_server }
-import ./backyard { m42 }
+import ./backyard { m42, m42_offer }
 import ./clients { Client, Server, connection }
 
 with scenarios
@@ -14,6 +14,17 @@ test "targets are listed by name, in degrees" {
   expect server.send("TARGETS") == "OK 2\nM42 83.822083 -5.391111\nM81 148.888 69.065"
 }
 
+test "an angle is rounded before its range is checked" {
+  var server = Server {}
+  server.set_up([])
+  server.play([
+    ("TARGET X 359.9999996 0", "ERR bad_angle"),
+    ("TARGET X 359.9999994 90.0000004", "OK"),
+    ("TARGET X 0 90.0000006", "ERR bad_angle"),
+    ("TARGETS", "OK 1\nX 359.999999 90"),
+  ])
+}
+
 test "each filter and length is a goal of its own" {
   var server = Server {}
   server.tell("TARGET M42 84 -5")
@@ -21,6 +32,23 @@ test "each filter and length is a goal of its own" {
   server.tell("GOAL M42 Hα 30 5")
   server.tell("GOAL M42 Hα 300 20")
   expect server.send("GOALS") == "OK 2\nM42 Hα 30 5 0 0\nM42 Hα 300 20 0 0"
+}
+
+test "goals are listed and shot in order of their names' bytes, and then their seconds" {
+  var server = Server {}
+  server.set_up([m42])
+  for goal in ["Ha 1000 1", "Ha 60 1", "ha 60 1"] { server.tell("GOAL M42 {goal}") }
+  expect server.send("GOALS")
+    == "OK 4\nM42 Ha 60 1 0 0\nM42 Ha 300 9 0 0\nM42 Ha 1000 1 0 0\nM42 ha 60 1 0 0"
+  server.open()
+  server.play([
+    ("NEXT", "FOCUS {m42} Ha"),
+    ("FOCUSED ha", "ERR wrong_filter"),
+    ("FOCUSED Ha", "OK"),
+    ("NEXT", "EXPOSE 1 {m42} Ha 60 2027-01-08T01:38:00Z"),
+    ("KEPT 1", "OK"),
+    ("NEXT", m42_offer(2)),
+  ])
 }
 
 test "dropping a target drops its goals, and no others" {

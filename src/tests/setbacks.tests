@@ -76,6 +76,17 @@ test "the 30 minutes run from a frame's first report" {
   server.shoot("M42", ["KEPT"])
 }
 
+test "setting the clock back brings a setback back" {
+  var server = Server {}
+  server.begin_night([m42, polaris])
+  server.shoot("M42", three_spoiled)
+  server.tell("REFOCUS")
+  server.now = at("07T21:30:00")
+  expect server.send("NEXT") == "FOCUS {m42} Ha"
+  server.now = at("07T21:29:59")
+  expect server.send("NEXT") == "FOCUS {polaris} Ha"
+}
+
 test "DROP clears a target's count and its setback, but correcting the target doesn't" {
   var server = Server {}
   server.begin_night([m42, polaris])
