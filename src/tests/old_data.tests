@@ -90,3 +90,35 @@ test "frames that were spoiled under an older build don't count toward a setback
     script.expect_frame(7, polaris)
   })
 }
+
+// ## Before the code was tidied
+// This build called the table of setbacks `streaks`.
+
+// It has the usual goals for M31 and Polaris, and a night that's open until 06:00 on 8 January. M31
+// was set back at 17:35:13. Then frame 4 was offered, and clouds were reported.
+const before_tidying = embed "old_data/d9bee36-before-tidying/"
+
+test "an older build's limit, pause, offer, clock reading and setback all carry over" {
+  m31 = "M31 10.685 41.269"
+  with_saved_data(before_tidying, () => {
+    set_clock(at("07T17:40:00"))
+    start([])
+    var script = connection("script")
+    script.play([
+      ("MOONLIMITS", "OK 1\nHa 50,30"),
+      ("AGAIN", "REPORT 4"),
+      ("CLEAR", "OK"),
+      ("AGAIN", "EXPOSE 4 {polaris} Ha 300 2027-01-08T05:55:00Z"),
+      ("KEPT 4", "OK"),
+      ("REFOCUS", "OK"),
+    ])
+    for (clock, reply) in [
+      ("07T17:30:12", "{clock_refusal}"),
+      ("07T18:05:12", "FOCUS {polaris} Ha"),
+      ("07T18:05:13", "FOCUS {m31} Ha"),
+    ] {
+      set_clock(at(clock))
+      expect script.send("NEXT") == reply
+    }
+  })
+}

@@ -1,0 +1,2 @@
+¦b
+«›’±ÓÀe´4ÈóäùNl¯’«…S©ô Î‹bËh 
