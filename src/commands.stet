@@ -85,7 +85,7 @@ pub fn run(edit state: State, command: Command, now: Time) -> Text {
   // That's also when it's counted toward a setback, which only DROP and a kept frame clear.
   claim if succeeds {
     every name: Name {
-      state.streaks.row(name) == promised.streak(old state, command, name, now)
+      state.setbacks.row(name) == promised.setback(old state, command, name, now)
     }
   }
 

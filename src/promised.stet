@@ -4,9 +4,9 @@ import ./horizon { Outline }
 import ./moon_limit { MoonLimit }
 import ./names { Name }
 import ./protocol { Command }
+import ./setback { Setback }
 import ./sky { Coordinates, Site }
 import ./state { State }
-import ./streak { Streak }
 import ./times { Time }
 
 pub spec fn is_accepted(before: State, command: Command, now: Time) -> Bool {
@@ -87,11 +87,11 @@ pub spec fn total(before: State, command: Command, key: GoalKey, verdict: Verdic
   }
 }
 
-pub spec fn streak(before: State, command: Command, name: Name, now: Time) -> Streak? {
-  so_far = before.streaks.row(name)
+pub spec fn setback(before: State, command: Command, name: Name, now: Time) -> Setback? {
+  so_far = before.setbacks.row(name)
   is_out = before.last_frame is some(frame) and frame.goal.target == name and frame.verdict is none
   match command {
-    :report(_, :spoiled) if is_out => Streak {
+    :report(_, :spoiled) if is_out => Setback {
       spoiled: (so_far?.spoiled else 0) + 1,
       reported: now,
     }

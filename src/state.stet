@@ -8,8 +8,8 @@ import ./names { Name }
 import ./night { Night }
 import ./planner { Wish }
 import ./refusal { Refusal }
+import ./setback { Setback }
 import ./sky { Coordinates, Site }
-import ./streak { Streak }
 import ./times { Time }
 import ./view { Subject, View, Window }
 
@@ -26,7 +26,7 @@ pub type State {
   pub readonly targets: store.Table<Name, Coordinates> = store.Table(max_rows: max_targets),
   pub readonly goals: store.Table<GoalKey, Goal> = store.Table(max_rows: max_goals),
   pub readonly moon_limits: store.Table<Name, MoonLimit> = store.Table(max_rows: max_moon_limits),
-  pub readonly streaks: store.Table<Name, Streak> = store.Table(max_rows: max_targets),
+  pub readonly setbacks: store.Table<Name, Setback> = store.Table(max_rows: max_targets),
   pub readonly night: Night? = none,
   is_cloudy: Bool = false,
 
@@ -34,7 +34,7 @@ pub type State {
   pub readonly last_frame: Frame? = none,
 }
 
-pub State is store.Tables
+pub State is store.Tables { setbacks as "streaks" }
 
 pub const database = saved_state.Database<State>.new()
 
@@ -72,11 +72,11 @@ pub spec fn State.is_whole(self) -> Bool {
     if @goals.row(key) is not none { @targets.row(key.target) is not none }
   }
 
-  streaks_have_targets = every name: Name {
-    if @streaks.row(name) is not none { @targets.row(name) is not none }
+  setbacks_have_targets = every name: Name {
+    if @setbacks.row(name) is not none { @targets.row(name) is not none }
   }
 
-  night_has_view and frame_has_goal and goals_have_targets and streaks_have_targets
+  night_has_view and frame_has_goal and goals_have_targets and setbacks_have_targets
 }
 
 pub proof fn new_state_is_whole() { claim State.new().is_whole() }
@@ -130,7 +130,7 @@ pub fn State.drop_target(edit self, name: Name) {
     if key.target == name { @goals.remove(key) }
   }
 
-  @streaks.remove(name)
+  @setbacks.remove(name)
   @targets.remove(name)
 }
 
@@ -437,10 +437,10 @@ pub fn State.report(edit self, id: FrameId, verdict: Verdict, now: Time) {
 
   target = frame.goal.target
   match verdict {
-    :kept => @streaks.remove(target)
+    :kept => @setbacks.remove(target)
     :spoiled => {
-      spoiled = (@streaks.get(target)?.spoiled else 0) + 1
-      @streaks.put(target, Streak { spoiled, reported: now })
+      spoiled = (@setbacks.get(target)?.spoiled else 0) + 1
+      @setbacks.put(target, Setback { spoiled, reported: now })
     }
   }
 }
@@ -468,7 +468,7 @@ fn State.wishes(self, now: Time) -> List<Wish> {
   var wishes = List<Wish>()
   for (key, goal) in @goals.all().to_list() {
     if goal.is_finished() { continue }
-    is_set_back = @streaks.get(key.target) is some(streak) and streak.sets_back(now)
+    is_set_back = @setbacks.get(key.target) is some(setback) and setback.holds(now)
     wishes.push(Wish { ..@wish_for(key), is_set_back })
   }
 
@@ -488,5 +488,5 @@ spec fn State.wants(self, wish: Wish) -> Bool {
 }
 
 spec fn State.is_set_back(self, target: Name, now: Time) -> Bool {
-  @streaks.row(target) is some(streak) and streak.spoiled >= 3 and now - streak.reported < 1_800
+  @setbacks.row(target) is some(setback) and setback.spoiled >= 3 and now - setback.reported < 1_800
 }
