@@ -10,7 +10,7 @@ import ./view { Scan, Subject, View, Window }
 const seconds_to_start = 30
 
 // A goal that needs more frames.
-pub data Wish { goal: GoalKey, subject: Subject, is_set_back: Bool = false }
+pub data Wish { goal: GoalKey, subject: Subject, is_set_back: Bool }
 
 // A wish, and a window that's long enough for one of its frames.
 pub data Slot { wish: Wish, window: Window }
@@ -108,8 +108,7 @@ pub spec fn Wish.fits(self, view: View, start: Int, night_ends: Time) -> Bool {
   end <= night_ends and view.allows_throughout(@subject, start, end)
 }
 
-// None of its frames fits before the chosen slot. If one fits just as that begins, then either it
-// alone is set back, or they're alike in that and it can still be shot to the slot's end.
+// Wherever one of its frames would fit, the chosen slot has as good a claim.
 pub spec fn Wish.can_wait_for(
   self,
   chosen: Slot?,
@@ -119,14 +118,16 @@ pub spec fn Wish.can_wait_for(
 ) -> Bool {
   every start: Time {
     if now <= start and @fits(view, start, night_ends) {
-      chosen is some(slot)
-        and (slot.window.from < start
-          or (slot.window.from == start and @is_set_back and not slot.wish.is_set_back)
-          or (slot.window.from == start
-            and @is_set_back == slot.wish.is_set_back
-            and view.allows_throughout(@subject, start, slot.window.until)))
+      chosen is some(slot) and @gives_way_to(slot, view, start)
     }
   }
+}
+
+// Whether the slot may go before a frame of this wish at `start`. The first difference decides.
+spec fn Wish.gives_way_to(self, slot: Slot, view: View, start: Time) -> Bool {
+  if slot.window.from != start { return slot.window.from < start }
+  if slot.wish.is_set_back != @is_set_back { return @is_set_back }
+  view.allows_throughout(@subject, start, slot.window.until)
 }
 
 spec fn has_room(window: Window, seconds: Int) -> Bool {

@@ -6,7 +6,11 @@ import ./sky { Coordinates }
 const follower = Coordinates { ..m42, right_ascension: m42.right_ascension + 5_000_000 }
 
 fn wish(target: Name, coordinates: Coordinates, filter: Name, seconds: Seconds) -> Wish {
-  Wish { goal: GoalKey { target, filter, seconds }, subject: Subject { coordinates } }
+  Wish {
+    goal: GoalKey { target, filter, seconds },
+    subject: Subject { coordinates },
+    is_set_back: false,
+  }
 }
 
 // Returns the target, the filter and when to begin.

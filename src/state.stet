@@ -244,19 +244,20 @@ pub fn State.next(edit self, now: Time) -> Instruction {
   // are compared only with each other.
   claim if succeeds and result is :expose(_, wish, _) | :focus(wish) and @night is some(night) {
     view = (old self).view()
-    @wants(wish) and wish.fits(view, now, night.ends) and every rival in (old self).wishes(now) {
-      if rival.fits(view, now, night.ends) and rival.is_set_back == wish.is_set_back {
-        view.lasts_as_long(rival.subject, wish.subject, now, night.ends)
+    @wants(wish, now)
+      and wish.fits(view, now, night.ends)
+      and every rival in (old self).wishes(now) {
+        if rival.fits(view, now, night.ends) and rival.is_set_back == wish.is_set_back {
+          view.lasts_as_long(rival.subject, wish.subject, now, night.ends)
+        }
       }
-    }
   }
 
   // A target that's set back is chosen only if all the others that fit now are too.
   claim if succeeds and result is :expose(_, wish, _) | :focus(wish) and @night is some(night) {
-    wish.is_set_back == @is_set_back(wish.goal.target, now)
-      and every rival in (old self).wishes(now) {
-        if wish.is_set_back and rival.fits((old self).view(), now, night.ends) { rival.is_set_back }
-      }
+    every rival in (old self).wishes(now) {
+      if wish.is_set_back and rival.fits((old self).view(), now, night.ends) { rival.is_set_back }
+    }
   }
 
   // The script isn't left idle while a frame would fit, even of a target that's set back.
@@ -377,7 +378,12 @@ pub fn State.again(self, now: Time) -> Instruction {
   // A frame that could still be taken as it was offered isn't given up.
   claim if succeeds and @last_frame is some(frame) and frame.offer is some(offer) {
     limit = @moon_limits.row(frame.goal.filter)
-    wish = Wish { goal: frame.goal, subject: Subject { coordinates: offer.coordinates, limit } }
+    wish = Wish {
+      goal: frame.goal,
+      subject: Subject { coordinates: offer.coordinates, limit },
+      is_set_back: @is_set_back(frame.goal.target, now),
+    }
+
     if @may_offer(wish, now, offer.start_by) { result is :expose(_, _, _) }
   }
 
@@ -389,7 +395,7 @@ pub fn State.again(self, now: Time) -> Instruction {
   if not night.is_focused_with(frame.goal.filter) { return report }
 
   goal = @goals.get(frame.goal) else panic("a goal isn't dropped while its frame is unreported")
-  wish = @wish_for(frame.goal)
+  wish = @wish_for(frame.goal, now)
   if goal.is_finished() or wish.subject.coordinates != offer.coordinates { return report }
   if not planner.can_start_by(@view(), wish, now, offer.start_by, night.ends) { return report }
   :expose(frame.id, wish, offer.start_by)
@@ -398,7 +404,7 @@ pub fn State.again(self, now: Time) -> Instruction {
 // What NOTES.md asks of any exposure that's offered, apart from which goal it's for.
 spec fn State.may_offer(self, wish: Wish, now: Time, start_by: Time) -> Bool {
   end = start_by + wish.goal.seconds
-  @wants(wish)
+  @wants(wish, now)
     and @night is some(night)
     and night.filter == wish.goal.filter
     and night.is_focused
@@ -459,32 +465,35 @@ fn State.view(self) -> View {
 
 // The unfinished goals, in order of target, filter and length.
 fn State.wishes(self, now: Time) -> List<Wish> {
-  claim every wish in result { @wants(wish) }
-  claim every wish in result { wish.is_set_back == @is_set_back(wish.goal.target, now) }
+  claim every wish in result { @wants(wish, now) }
   claim every (key, goal) in @goals.entries() {
     goal.kept >= goal.wanted or any wish in result { wish.goal == key }
   }
 
   var wishes = List<Wish>()
   for (key, goal) in @goals.all().to_list() {
-    if goal.is_finished() { continue }
-    is_set_back = @setbacks.get(key.target) is some(setback) and setback.holds(now)
-    wishes.push(Wish { ..@wish_for(key), is_set_back })
+    if not goal.is_finished() { wishes.push(@wish_for(key, now)) }
   }
 
   wishes
 }
 
-fn State.wish_for(self, key: GoalKey) -> Wish {
+fn State.wish_for(self, key: GoalKey, now: Time) -> Wish {
   coordinates = @targets.get(key.target) else panic("a goal is dropped with its target")
-  Wish { goal: key, subject: Subject { coordinates, limit: @moon_limits.get(key.filter) } }
+  Wish {
+    goal: key,
+    subject: Subject { coordinates, limit: @moon_limits.get(key.filter) },
+    is_set_back: @setbacks.get(key.target) is some(setback) and setback.holds(now),
+  }
 }
 
-spec fn State.wants(self, wish: Wish) -> Bool {
+// The wish is for an unfinished goal, and all of it is true to what's saved.
+spec fn State.wants(self, wish: Wish, now: Time) -> Bool {
   @goals.row(wish.goal) is some(goal)
     and goal.kept < goal.wanted
     and @targets.row(wish.goal.target) == wish.subject.coordinates
     and @moon_limits.row(wish.goal.filter) == wish.subject.limit
+    and @is_set_back(wish.goal.target, now) == wish.is_set_back
 }
 
 spec fn State.is_set_back(self, target: Name, now: Time) -> Bool {
