@@ -66,7 +66,7 @@ pub fn run(edit state: State, command: Command, now: Time) -> Text {
   }
 
   // CLOUDS begins a pause, and only CLEAR ends it.
-  claim if succeeds { state.is_paused() == promised.is_paused(old state, command) }
+  claim if succeeds { state.is_cloudy == promised.is_cloudy(old state, command) }
 
   // REFOCUS takes the focus away, and FOCUSED brings it back.
   claim if succeeds and command is not :next and state.night is some(night) {
@@ -118,7 +118,7 @@ pub fn run(edit state: State, command: Command, now: Time) -> Text {
     :set_moon_limit(filter, limit) => state.set_moon_limit(filter, limit)
     :open_night(ends) => state.open_night(now, ends)
     :close_night => state.close_night()
-    :set_cloudy(is_cloudy) => state.set_cloudy(is_cloudy)
+    :set_cloudy(is_cloudy) => state.is_cloudy = is_cloudy
     :lose_focus => state.lose_focus()
     :confirm_focus(filter) => state.confirm_focus(filter)
     :report(id, verdict) => state.report(id, verdict, now)

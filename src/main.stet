@@ -16,17 +16,21 @@ data Options is cli.Cli {
   data: cli.File?,  // the folder for the targets and totals (data by default)
 }
 
-// There's one way to change what's saved, so that the claims on that way cover every change.
-claim never uses saved_state.Database.change except [talk.respond]
+// Once older data has been upgraded, there's one way to change what's saved, so that the claims on
+// that way cover every change.
+claim never uses saved_state.Database.change except [state.upgrade_saved_data, talk.respond]
 claim never uses commands.run except [talk.respond]
 claim never uses State.next except [commands.run]
 claim never uses State.again except [commands.run]
 
 fn main() {
+  claim before listen(_) { state.upgrade_saved_data() returned _ }
+
   system.private_file_modes()  // The data says where the owner lives.
   options = cli.read<Options>("imaging-night")
   folder: Path = options.data?.path() else "data"
   with saved_state.Store = database.open_in(folder) {
+    state.upgrade_saved_data()
     database.upkeep().run(() => listen(options.port))
   }
 }

@@ -16,19 +16,25 @@ pub type Night {
   // didn't save this.
   pub readonly highest_reading: Time? = none,
 
-  // Older builds saved a pause for clouds here. `State.is_paused` counts it, but nothing sets it.
-  pub has_old_pause: Bool = false,
+  // Older builds saved a pause for clouds here. Only state/old_pause.stet reads it.
+  pub readonly has_old_pause: Bool = false,
 }
   // Only a confirmation brings focus, and it never carries over to another filter.
   claim every method except [confirm_focus] {
     if @is_focused { old @is_focused and @filter == old @filter }
   }
 
+  claim every method {
+    if @has_old_pause { old @has_old_pause }
+  }
+
 pub Night is store.Row { has_old_pause as "is_cloudy" }
 
 pub fn Night.open(now: Time, ends: Time) -> Night {
   claim succeeds == (now < ends <= now + 86_400)
-  claim if succeeds { result.ends == ends and not result.is_focused }
+  claim if succeeds {
+    result.ends == ends and not result.is_focused and not result.has_old_pause
+  }
 
   if not (now < ends <= now + max_night_seconds) { fail Refusal.bad_end }
   Night { ends, highest_reading: now }
@@ -65,3 +71,5 @@ pub fn Night.confirm_focus(edit self, filter: Name) {
   if @filter != filter { fail Refusal.wrong_filter }
   @is_focused = true
 }
+
+pub fn Night.forget_old_pause(edit self) { @has_old_pause = false }

@@ -126,10 +126,10 @@ pub spec fn highest_reading(before: State, command: Command, now: Time) -> Time?
   }
 }
 
-pub spec fn is_paused(before: State, command: Command) -> Bool {
+pub spec fn is_cloudy(before: State, command: Command) -> Bool {
   match command {
     :set_cloudy(sent) => sent
-    else => before.is_paused()
+    else => before.is_cloudy
   }
 }
 

@@ -1,6 +1,7 @@
 // The saved data. Its parts, in state/, have the changes that can be made to it.
-part state/store_rules, state/plan, state/nights, state/offers, state/reports
+part state/store_rules, state/plan, state/nights, state/offers, state/reports, state/old_pause
 
+import server/rules
 import server/saved_state
 import server/store
 import ./goals { Frame, FrameId, Goal, GoalKey, Offer, Verdict }
@@ -30,7 +31,7 @@ pub type State {
   pub readonly moon_limits: store.Table<Name, MoonLimit> = store.Table(max_rows: max_moon_limits),
   pub readonly setbacks: store.Table<Name, Setback> = store.Table(max_rows: max_targets),
   pub readonly night: Night? = none,
-  is_cloudy: Bool = false,
+  pub is_cloudy: Bool = false,
 
   // This outlasts its night, so that a frame can still be reported the morning after.
   pub readonly last_frame: Frame? = none,

@@ -45,7 +45,7 @@ pub fn State.next(edit self, now: Time) -> Instruction {
   }
 
   // The telescope isn't pointed at anything during clouds.
-  claim if succeeds and result is :expose(_, _, _) | :focus(_) { not (old self).is_paused() }
+  claim if succeeds and result is :expose(_, _, _) | :focus(_) { not old @is_cloudy }
 
   // It's for a goal that needs it, and it's the frame that a report will count.
   claim if succeeds and result is :expose(id, wish, start_by) {
@@ -90,7 +90,7 @@ pub fn State.next(edit self, now: Time) -> Instruction {
   claim if succeeds {
     match result {
       :report(id) => old @last_frame is some(frame) and frame.id == id and frame.verdict is none
-      :paused => (old self).is_paused()
+      :paused => old @is_cloudy
       :focus(wish) =>
         old @night is some(night) and not (night.is_focused and night.filter == wish.goal.filter)
       :wait(until) => @night is some(night)
@@ -109,7 +109,7 @@ pub fn State.next(edit self, now: Time) -> Instruction {
     result is :report(_)
   }
 
-  claim if succeeds and (old self).is_paused() and old @night is some(night) and now < night.ends {
+  claim if succeeds and old @is_cloudy and old @night is some(night) and now < night.ends {
     result is :report(_) | :paused
   }
 
@@ -132,7 +132,7 @@ pub fn State.next(edit self, now: Time) -> Instruction {
   }
 
   // Asking for work never changes a total, ends a pause or moves the night's end.
-  claim @is_paused() == (old self).is_paused() and @night?.ends == (old @night)?.ends
+  claim @is_cloudy == old @is_cloudy and @night?.ends == (old @night)?.ends
   claim identical(self, State { ..old self, night: @night, last_frame: @last_frame })
 
   // Only AGAIN repeats an offer, since the script may have taken the frame already.
@@ -141,7 +141,7 @@ pub fn State.next(edit self, now: Time) -> Instruction {
   night = @night else fail Refusal.no_night
   if night.doubts_clock(now) { fail Refusal.clock }
   if night.is_over(now) { return :done }
-  if @is_paused() { return :paused }
+  if @is_cloudy { return :paused }
 
   slot = planner.next_slot(@view(), @wishes(now), now, night.ends, night.filter) else return :done
   prove every wish in @wishes(now) { wish.can_wait_for(slot, @view(), now, night.ends) }
@@ -206,7 +206,7 @@ pub fn State.again(self, now: Time) -> Instruction {
   report = Instruction.report(frame.id)
   offer = frame.offer else return report
   night = @night else return report
-  if night.doubts_clock(now) or @is_paused() { return report }
+  if night.doubts_clock(now) or @is_cloudy { return report }
   if not night.is_focused_with(frame.goal.filter) { return report }
 
   goal = @goals.get(frame.goal) else panic("a goal isn't dropped while its frame is unreported")
@@ -223,7 +223,7 @@ spec fn State.may_offer(self, wish: Wish, now: Time, start_by: Time) -> Bool {
     and @night is some(night)
     and night.filter == wish.goal.filter
     and night.is_focused
-    and not @is_paused()
+    and not @is_cloudy
     and now + 30 <= start_by
     and end <= night.ends <= now + 86_400
     and (night.highest_reading else now) <= now + 300

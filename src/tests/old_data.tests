@@ -64,6 +64,30 @@ test "a pause that an older build saved lasts until CLEAR, however its night end
   })
 }
 
+test "a pause that an older build saved doesn't come back after CLEAR and a restart" {
+  with_saved_data(before_setbacks, () => {
+    start([])
+    connection("before").tell("CLEAR")
+    power_loss()
+    start([])
+    connection("after").expect_frame(4, m42)
+  })
+}
+
+test "whatever fails as the server first starts, a pause that an older build saved is kept" {
+  with_saved_data(before_setbacks, () => {
+    reply = simulate(() => {
+      start([])
+      connection("before").send("NEXT")
+    })
+
+    expect not reply.starts_with("EXPOSE ")
+    start([])
+    connection("after").play([("NEXT", "PAUSED"), ("CLEAR", "OK")])
+    connection("after").expect_frame(4, m42)
+  })
+}
+
 test "a night that an older build saved has no clock reading until its next frame" {
   with_saved_data(before_setbacks, () => {
     start([])
