@@ -16,13 +16,18 @@ pub fn run(edit state: State, command: Command, now: Time) -> Text {
   claim if fails { identical(state, old state) }
   claim if (old state).is_whole() { state.is_whole() }
 
-  // NEXT asks once, at the time that was given, and passes on the answer. So does AGAIN. No other
-  // command offers work.
-  claim before State.next(_, at) { command is :next and at == now and not State.next called }
+  // NEXT is one call of `State.next` on the saved state, whose claims say what it replies and what
+  // it changes. AGAIN is a call of `State.again`. No other command offers work.
+  claim before State.next(asked, at) {
+    command is :next and identical(asked, old state) and at == now and not State.next called
+  }
+
   claim before State.again(asked, at) { identical(asked, old state) and at == now }
   claim if succeeds {
     if command is :next {
-      any State.next(_, _) returned instruction { result == format_instruction(instruction) }
+      any State.next(left, _) returned instruction {
+        identical(left, state) and result == format_instruction(instruction)
+      }
     } else if command is :again {
       any State.again(_, _) returned instruction { result == format_instruction(instruction) }
     } else {
@@ -95,18 +100,6 @@ pub fn run(edit state: State, command: Command, now: Time) -> Text {
 
   claim if succeeds {
     totals_are_earned(old state, state) and frames_are_in_order(old state, state)
-  }
-
-  // A frame gets only the verdict that the script gave it.
-  claim if state.last_frame is some(frame) and frame.verdict is some(verdict) {
-    state.last_frame == old state.last_frame or command == :report(frame.id, verdict)
-  }
-
-  // No command but FOCUSED brings a filter into focus.
-  claim if state.night is some(night) and night.is_focused {
-    old state.night is some(before)
-      and before.filter == night.filter
-      and (before.is_focused or (command is :confirm_focus(filter) and night.filter == filter))
   }
 
   match command {

@@ -1,5 +1,6 @@
 // The saved data. Its parts, in state/, have the changes that can be made to it.
-part state/store_rules, state/plan, state/nights, state/offers, state/reports, state/old_pause
+part state/plan, state/nights, state/offers, state/reports
+part state/offer_rules, state/store_rules, state/old_pause
 
 import server/rules
 import server/saved_state
