@@ -37,6 +37,7 @@ pub fn next_slot(view: View, wishes: [Wish], now: Time, night_ends: Time, filter
   var best: Slot? = none
   var scan = Scan(view, now, night_ends), scanned: Subject? = none, windows = List<Window>()
   for at, wish in wishes {
+    // The best slot so far is one of the wishes seen, and all the others can wait for it.
     invariant if best is some(slot) {
       slot.is_usable(view, now, night_ends) and any i in 0..at { identical(wishes[i], slot.wish) }
     }
