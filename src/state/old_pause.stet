@@ -3,9 +3,19 @@
 part of state
 
 pub fn upgrade_saved_data() {
-  if database.state().night?.has_old_pause == true {
-    database.change(rules.no_caller(), (state, _) => state.move_old_pause())
+  // It succeeds only if there was no old pause, or moving it has been saved.
+  claim if succeeds {
+    any saved_state.Database<State>.state(_) returned saved {
+      saved.night?.has_old_pause != true or saved_state.Database<State>.change<()>(_, _) returned _
+    }
   }
+
+  if database.state().night?.has_old_pause != true { return }
+  database.change(rules.no_caller(), (state, _) => {
+    claim State.move_old_pause called
+
+    state.move_old_pause()
+  })
 }
 
 fn State.move_old_pause(edit self) {
