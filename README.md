@@ -1,13 +1,17 @@
 # Backyard Imaging Night
-A TCP server that tells an astrophotographer's capture script what to shoot next. Give it your horizon outline, your targets, the exposures that you want through each filter, and how much moon each filter can stand. It offers only frames that will be taken in the dark, clear of the rooftops and the moon, takes first the goal that's about to disappear, and carries unfinished totals into the next night.
+This is a TCP server that tells an astrophotographer's capture script what to shoot next. You give it the outline of your horizon, your targets, and the exposures that you want through each filter. It offers frames only in the dark, clear of the rooftops and the moon. It takes first the goal that's about to disappear, and carries unfinished totals into the next night.
+
+Build it and start it like this. It goes by this machine's clock, and keeps everything in the folder `data`.
 
     stet build
     tmp/main --port 7624 --data data
 
-There's no sign-in, so it listens only on 127.0.0.1. It goes by that machine's clock.
+**Any user of this machine can send it commands,** including `DROP`, and can work out where you live from its replies to `MOON`. There's no sign-in, so it listens only on 127.0.0.1.
+
+**Stop the server before you copy its data.** A copy that's cut short after a crash can open with lower totals.
 
 ## Try it
-Paste this into bash, in another terminal. Nothing is shot in daylight, so it borrows a backyard as far north as London, at the longitude where it's just past midnight. M81 never sets there. Send your own `SITE` afterward.
+Paste this into bash, in another terminal. Nothing is shot in daylight, so it borrows a backyard as far north as London, at the longitude where it's just past midnight. Send your own `SITE` afterward.
 
     exec 3<> /dev/tcp/127.0.0.1/7624
     say() { echo "$1" >&3; read -r reply <&3; echo "$reply"; }
@@ -27,91 +31,84 @@ Paste this into bash, in another terminal. Nothing is shot in daylight, so it bo
     say 'KEPT 1'
     say 'CLOSE'
 
-## The protocol
-A request is one line of words. Unless it says otherwise below, the reply is `OK`, and it's sent once the change is on disk.
+## Setting up your plan
+A request is one line of words. Unless a table says otherwise, the reply is `OK`, and it's sent once the change is on disk. You can correct your plan at any time, and it applies from the script's next request.
 
-| The owner sends | To |
+| Send | To |
 |-|-|
 | `SITE latitude longitude` | Say where the backyard is. North and east are positive. |
 | `HORIZON azimuth,altitude …` | Replace the outline. Azimuths go in order from 0 (north) through 90 (east) to 360. Straight lines join the points, and the last to the first. Repeat an azimuth for a wall. |
-| `TARGET name ra dec` | Add a target or correct it, in J2000 coordinates. |
+| `TARGET name ra dec` | Add a target in J2000 coordinates, or correct one and keep its totals. |
 | `GOAL target filter seconds count` | Ask for this many kept frames in all. A count of 0 sets the goal aside, and keeps its totals. |
-| `DROP target` | Forget a target, with its goals, their totals and any setback. |
+| `DROP target` | Forget a target, with its goals and their totals. |
+| `MOONLIMIT filter percent,degrees …` | Replace that filter's [moon limit](#moon-limits), for all targets. `MOONLIMIT filter OFF` removes it, if it has one. |
 | `TARGETS` | Get `OK n`, and then n lines of `name ra dec`. |
 | `GOALS` | Get `OK n`, and then n lines of `target filter seconds wanted kept spoiled`. |
-| `MOONLIMIT filter percent,degrees …` | Replace that filter's moon limit, for all targets. Each step's percent is a whole number from 0 to 100, larger than the one before, and its degrees are from 0 to 180. |
-| `MOONLIMIT filter OFF` | Remove that filter's limit, if it has one. |
 | `MOONLIMITS` | Get `OK n`, and then n lines of `filter percent,degrees …`. |
-| `MOON time` | Get `MOON azimuth altitude percent`: where the moon is from your site, without refraction, and how much of its disk is lit. |
+| `MOON time` | Get `MOON azimuth altitude percent`, which is where the moon is from your site and how much of it is lit. |
+
+Angles are decimal degrees, or `degrees:minutes:seconds`. A right ascension with colons is in hours, but **one without is in degrees**. Times are written like `2027-01-08T06:00:00Z` or `2027-01-08T07:00:00+01:00`. Replies use decimal degrees and UTC.
+
+A refusal is `ERR`, a word from src/refusal.stet and an explanation.
+
+There's room for 1,000 targets, 10,000 goals, 4,000 points in the outline, and moon limits of ten steps for 100 filters. With all of those, `NEXT` takes about a second.
+
+## Running a night
+Your script sends `OPEN`. Then it keeps sending `NEXT`, and does what each reply says, until it gets `DONE`.
 
 | The script sends | To |
 |-|-|
 | `OPEN end` | Begin a night now, which ends at that time, within 24 hours. |
 | `NEXT` | Ask for work. |
-| `AGAIN` | Get the unreported frame's `EXPOSE` line again. See [Picking up a lost offer](#picking-up-a-lost-offer). |
-| `KEPT frame`, `SPOILED frame` | Report a frame. It's safe to repeat the latest report. |
 | `FOCUSED filter` | Confirm focus, through the filter that was last asked for. |
+| `KEPT frame`, `SPOILED frame` | Report a frame. It's safe to repeat the latest report. |
 | `REFOCUS` | Pause for focusing, until the next `FOCUSED`. |
-| `CLOUDS`, `CLEAR` | Pause for clouds, and carry on, whether or not a night is open. Only `CLEAR` ends the pause, so it lasts into later nights. |
+| `CLOUDS`, `CLEAR` | Pause for clouds, and carry on. They work with or without a night, and the pause lasts into later nights. |
+| `AGAIN` | Get a [lost offer](#if-the-script-restarts) again. |
 | `CLOSE` | End the night early. |
 
 | `NEXT` replies | The script should |
 |-|-|
-| `EXPOSE frame target ra dec filter seconds start-by` | Take one frame, and report it. If the shutter can't open by `start-by`, which is at least 30 seconds from the start of the second in which the server took up the request, report it as spoiled without taking it. |
 | `FOCUS target ra dec filter` | Put that filter in, focus, and send `FOCUSED`. |
-| `WAIT time` | Ask again then, when it gets dark, a target comes into view or the moon stops barring it. |
+| `EXPOSE frame target ra dec filter seconds start-by` | Take one frame, and report it. If the shutter can't open by `start-by`, report it as spoiled without taking it. |
+| `REPORT frame` | Report that frame first. If it has lost the offer, send `AGAIN`. |
+| `WAIT time` | Ask again at that time, when a frame will fit. |
 | `PAUSED` | Send `CLEAR` once the clouds have gone. |
-| `REPORT frame` | Report that frame first. If it has lost the offer, or never saw it, send `AGAIN`. |
-| `DONE` | Stop. No frame that's still wanted fits in what's left of the night. |
-| `ERR clock` | Ask again once the clock is right. See [A wrong clock](#a-wrong-clock). |
+| `DONE` | Stop, since no frame that's still wanted fits in the rest of the night. |
+| `ERR clock` | Ask again once [the clock is right](#if-the-clock-is-wrong). |
 
-- **Angles** are decimal degrees, or `degrees:minutes:seconds`. A right ascension with colons is in hours, but **one without is in degrees**. Replies use decimal degrees.
-- **Times** are RFC 3339, such as `2027-01-08T06:00:00Z` or `2027-01-08T07:00:00+01:00`. Replies use UTC.
-- **The checked minutes** are the clock's whole minutes, from the one at or before the offer to the one at or after the exposure's latest end. Between two of them a target can climb a quarter of a degree, and its azimuth can change by more, the higher it is. So draw a thin mast a little too tall, and at least a degree wide, which is enough up to an altitude of 75.
-- **Daylight hides every target,** whenever the sun's center is above -6 degrees from your site, without refraction. So a night can be opened early, or end late: the script waits for dusk, and its last frame is over by dawn.
-- **A refusal** is `ERR`, a word from src/refusal.stet and an explanation, and changes nothing. The server closes the connection after `ERR unknown` (not a command), `ERR long` (a line over 256 KB), `ERR busy` (no room for the connection) and `ERR down` (the change may or may not have been saved).
-- **There's room** for 1,000 targets, 10,000 goals, 4,000 points in the outline, and moon limits of ten steps for 100 filters. With all of those, `NEXT` takes about a second.
+It's dark while the sun's center is at -6 degrees or lower. You can open a night early or end it late, since the script is told to wait for dusk, and its last frame is over by dawn.
 
-## Picking up a lost offer
-A script that has just started, or has reconnected, should send `AGAIN` before anything else. It works from any connection, any number of times, and after the server has been restarted.
+The sky is checked at each whole minute, from the one at or before the offer to the one at or after the frame's latest end. Between those *checked minutes* a target can climb a quarter of a degree, and move further in azimuth. So draw a thin mast a little too tall, and at least a degree wide, which is enough up to an altitude of 75.
+
+### If the script restarts
+A script that has just started or reconnected should send `AGAIN` first. The server can't tell whether a frame was taken, so have the script save each frame's number with its image.
 
 | `AGAIN` replies | The script should |
 |-|-|
-| `EXPOSE …`, word for word as before | **If it has already taken that frame, report it, and not take it twice.** Otherwise treat it like any other offer: take the frame, and report it. |
-| `REPORT frame` | Not take the frame. Report it as usual if it was already taken, and as spoiled if it wasn't. |
-| `ERR no_frame` | Go on as below. No frame is unreported. |
+| `EXPOSE …`, word for word as before | Take the frame, **unless it already has,** and report it. |
+| `REPORT frame` | Not take the frame, since it's too late or no longer safe. Report it as usual if it was already taken, and as spoiled if it wasn't. |
+| `ERR no_frame` | Go on, since no frame is unreported. |
 
-After `ERR no_frame`, or once it has reported the frame, the script should **send `OPEN`, and go on to `NEXT` after either `OK` or `ERR night_open`.** Without the `OPEN`, it could get last night's `DONE`, and stop with the whole night ahead.
+Then it should **send `OPEN`, and go on to `NEXT` after either `OK` or `ERR night_open`.** Otherwise it could get last night's `DONE`. That reopens a night that you've closed, so use `CLOUDS` to keep a restarted script from shooting.
 
-That reopens a night that you've closed, so `CLOSE` won't keep a restarted script from shooting. `CLOUDS` will, until you send `CLEAR`.
-
-The server can't tell whether a frame was taken, so have the script save each frame's number with its image.
-
-`AGAIN` gives `REPORT` with fewer than 30 seconds left to `start-by`, counted as for `NEXT`, and for a frame that was offered by a build without `AGAIN`. It also gives `REPORT` if the frame shouldn't be taken any more:
-- You're paused by `CLOUDS` or `REFOCUS`. A script that knows this can leave the frame unreported, and send `AGAIN` after `CLEAR` or `FOCUSED`.
-- The frame's night has been closed, or [the clock has been set back](#a-wrong-clock).
-- You've changed its target's coordinates, or lowered its goal so that it's finished.
-- By the present site, outline and moon limit, it's hidden, in daylight or barred at a checked minute from now to its latest end.
-
-## Frames that keep spoiling
-The server counts each target's spoiled frames since its last kept one, across its goals and across nights. The third, and each one after it, sets the target back for 30 minutes from its report. Its goals are then chosen only if no goal of a target that isn't set back has room for a frame now, so a setback never causes a `WAIT` or a `DONE`. Keeping one of its frames clears the count and ends the setback, and so does `DROP`.
+### If frames keep spoiling
+A target's third spoiled frame in a row, and each one after it, sets the target back for 30 minutes from that report. Meanwhile it's shot only if every target that has room for a frame is set back too. Keeping one of its frames ends the setback and clears the count, and so does `DROP`.
 
 The server doesn't know why a frame spoiled, so **passing clouds can set a good target back.** Send `CLOUDS` when you see them.
 
-## A wrong clock
-Each night remembers the highest reading of the clock at which it was opened or `NEXT` issued a frame, even through a restart. While the clock is over 300 seconds before that, or over 24 hours before the night's end, `NEXT` gives `ERR clock` in place of new work, and `AGAIN` gives `REPORT`. Put the clock right, and ask again. If it was the earlier reading that was wrong, send `CLOSE` and `OPEN`, which starts afresh.
+### If the clock is wrong
+Each night remembers the highest reading of the clock at which it was opened or a frame was issued, even through a restart. `NEXT` gives `ERR clock` while the clock is over 300 seconds before that, or over 24 hours before the night's end. If it was the earlier reading that was wrong, send `CLOSE` and `OPEN` to start afresh.
 
 **These wrong clocks go unnoticed,** and can point the telescope at your roof or the sun:
 - One that's fast, or jumps forward.
 - One that was already slow when the night was opened.
-- One that falls back to no more than 300 seconds before that highest reading. After hours of `WAIT` or `PAUSED`, it could be hours slow.
-- One that fell back further, but has since run on to within those 300 seconds. So `ERR clock` can stop by itself while the clock is still slow.
-- One that falls back in a night that an older build saved, until that night's next frame is issued.
+- One that falls back to within 300 seconds of the highest reading. After hours of `WAIT` or `PAUSED`, it could be hours slow.
+- One that fell back further, but has since run on to within those 300 seconds. So `ERR clock` can stop while the clock is still slow.
+- One that falls back in a night that an older build saved without a reading, until that night's next frame.
 
 ## Moon limits
-While the moon's altitude is above 0, even behind your roof, each step applies if the moon is at least that percent lit. It bars a target that's that many degrees from the moon, or fewer, so 180 bars the whole sky. A frame is offered only if its goal is barred at none of its checked minutes, so the script may have to wait for moonset.
-
-A goal that the moon is about to bar is as urgent as one that's about to go behind a roof. In a tie, the filter whose limit has the largest degrees goes first, which saves narrowband for moonlit hours.
+A limit is a list of steps, with whole percents that rise from one to the next. While the moon is above 0 degrees, even behind your roof, each step applies if the moon is at least that percent lit. It bars any target within that many degrees of the moon, so 180 bars the whole sky.
 
 These are starting points, to adjust for your sky and your filters:
 
@@ -122,56 +119,25 @@ These are starting points, to adjust for your sky and your filters:
 | Ha and SII | `MOONLIMIT Ha 20,15 50,30 90,45` | Shoot under any moon, but not beside it. |
 
 ## What's proved
-These rules are proved of the server's decisions. [Where the proofs stop](#where-the-proofs-stop) says what they leave to tests.
+The compiler proves these rules of the server's decisions, for every plan and every order of commands.
 
-**Exposures,** whether from `NEXT` or `AGAIN`
-- An exposure is offered only if its target's computed direction is above the saved outline at every checked minute, whenever it starts up to `start-by`. The saved outline hides just what straight lines through your points do.
-- An exposure is offered only if the sun's computed altitude from the saved site is -6 degrees or lower at every checked minute, whenever it starts up to `start-by`.
-- An exposure is offered only if its filter's saved moon limit bars it at no checked minute, whenever it starts up to `start-by`. That goes by the moon's computed place and percent. While a step of 180 degrees applies, it bars every target.
-- `start-by` is at least 30 seconds from the start of the second in which the server took up the request.
-- An exposure is offered only through the filter that's in focus, never during a pause, never for a finished goal, and it's over by the end of the night.
-- `EXPOSE`, `FOCUS` and `WAIT` are only given in the 24 hours before the night's end, and the search for work never covers more than that. Nor are they given over 300 seconds before the night's highest reading of the clock. `OPEN` sets that reading, each new frame raises it to the clock's if that's higher, and nothing else in the night changes it.
+- **Every exposure is safe,** whether it's new or repeated. At each checked minute it's dark, and the target is above your outline and isn't barred by the moon. The filter is in focus, there's no pause, and the goal is unfinished. The script has at least 30 seconds to start, counted from the second in which the server takes up its request, and the frame is over before the night is.
+- **The most urgent goal comes first.** Of the goals that fit now, the script gets one that will be the first to disappear, except that targets that are set back come last.
+- **The script isn't left idle.** It isn't told to wait or stop while a frame would fit, and it isn't told to focus, pause or report without cause.
+- **A pause lasts until you end it.** Only `CLEAR` ends a pause for clouds, and only `FOCUSED` brings focus.
+- **Each frame counts once,** as it was first reported, both in its goal's totals and toward a setback.
+- **`AGAIN` changes nothing,** and it repeats the recorded offer whenever that's still safe.
+- **A clock that's noticed as wrong gets no work,** whether new or repeated.
+- **Each command makes just the change that it asks for.** A well-formed one is refused only for a fixed list of reasons, and a refusal changes nothing.
 
-**Pauses and focus**
-- `CLOUDS` begins a pause, and only `CLEAR` ends it, whatever night is opened or closed. No `EXPOSE` or `FOCUS` is given during it.
-- `REFOCUS`, `OPEN` and asking for a filter each take the focus away. Only `FOCUSED`, for the filter that was last asked for, brings it back.
-
-**What `NEXT` says to do**
-- Of the unfinished goals that have room for a frame now, `EXPOSE` or `FOCUS` names one that's set back only if they all are. None of them disappears sooner than that one, except a goal that's set back when that one isn't. A goal disappears when its target is hidden, it gets light or the moon bars it.
-- The script isn't told to wait past a time when a frame would fit, or to stop while one still would, even of a target that's set back. A frame does fit at the time that `WAIT` gives.
-- The script gets `REPORT` whenever a frame is unreported, and never otherwise.
-- During clouds it gets only `REPORT`, `PAUSED` or a refusal, until the night ends. It gets `PAUSED` at no other time.
-- It's told to focus only when that filter isn't in focus.
-- Each `EXPOSE` from `NEXT` has a new number. No other reply to `NEXT` issues a frame, and only `FOCUS` changes the filter or the focus.
-
-**Repeating an offer**
-- `AGAIN` gives the unreported frame's number, target, coordinates, filter, length and `start-by` just as `NEXT` recorded them, or else asks for that frame's report.
-- It asks for the report only if no offer was recorded, the target's coordinates have changed, or the offer would break a rule under Exposures.
-- `AGAIN` changes nothing, so it never issues a frame or touches a total, the focus or a pause, and a frame still counts once. It's refused exactly when no frame is unreported.
-
-**Your plan and your totals**
-- `SITE`, `HORIZON`, `TARGET`, `GOAL`, `DROP` and `MOONLIMIT` each make just the change that was asked for, so setting a limit never changes a total, the focus or a pause. No other command changes your plan, and only `OPEN` and `CLOSE` change when the night ends.
-- A frame's first report adds one to its goal's total of kept or of spoiled frames. Nothing else changes a total, and it goes away only with its target.
-- A frame's first report also adds one to its target's count of spoiled frames and records the time, or clears the count if the frame was kept. `DROP` clears it too, and nothing else changes it.
-- A well-formed command is accepted unless it's ruled out by a fixed list of reasons, such as an unknown target or no open night. The list is `is_accepted`, in src/promised.stet. A refusal changes nothing.
-- No change leaves a goal or a setback without its target, an unreported frame without its goal, or a night without a site and an outline.
-
-The server also checks each change as it runs: only a kept frame may change a total of kept frames, and a frame has to be issued in focus and reported once.
-
-### Where the proofs stop
-- The rules about `NEXT` are proved of the code that chooses what to do, and the reply is proved to be its choice. But it's only tested that this code is handed your saved plan and night, and that the frame or filter that it chooses is then saved.
-- The proofs don't cover reading a request, or wording and sending a reply. Nor do they cover what `GOALS`, `TARGETS`, `MOONLIMITS` and `MOON` show.
-- They take the astronomy as given: a target's direction, the sun's, the moon's direction and percent, and the angle from the moon to a target. They also take as given what "dark", "in view" and "barred" mean, which `View.is_dark`, `View.shows` and `View.moon_bars` define in src/view.stet.
-- They trust any reading of the clock that isn't [noticed as wrong](#a-wrong-clock), and say nothing about the sky between two checked minutes.
-- They trust Stet's storage library to save each change, and to make one at a time.
-- They don't rule out an internal error (a panic), which would end that connection and save nothing from that request.
+The proofs take the astronomy and the clock's reading as given, and the definitions of "dark", "in view" and "barred" in src/view.stet. They trust Stet's storage library to save each change, one at a time. They don't rule out an internal error, which would end that connection and save nothing from that request.
 
 ## What's only tested
-- **The astronomy.** It's compared with published examples, and agrees with a second method to a second of arc, at random places and times from 1970 to 2106. Both allow for precession, but not nutation, aberration or refraction.
-- **The sun.** It's compared with a published example and three eclipses, and agrees with a second method to 0.02 degrees, at random places and times from 1970 to 2106.
-- **The moon.** It's compared with published examples and three eclipses. At random places and times from 1970 to 2106, it agrees with a second method to a tenth of a degree, and its percent to a tenth of a point before rounding. That `MOON` gives the figures that limits go by is only tested too.
-- **Parsing and wording.** Generated requests are read back, with angles of either sign. Random nights, in both hemispheres, through dusk and dawn, under every phase of the moon, and with corrections and slow clocks along the way, are compared with a slow model, word for word. So are nights on which the script loses every offer, and nights on which most frames spoil.
-- **That `NEXT` goes by your saved plan, and saves what it chose.** Those random nights check this too.
-- **How ties are broken,** and that `start-by` is as late as it can be, on the same nights.
-- **Failures.** Confirmed totals and offers survive crashes, power failures and a bad disk, and `AGAIN` then repeats the offer. Pauses, corrections, moon limits, setbacks and the clock's highest reading survive a power failure. Data from before there were setbacks opens with its pause. Scripts can't race each other, half a line isn't run, and a reply doesn't wait for later requests.
-- **The built server.** test/run.py tries the largest plan with and without moon limits, data from before there were limits and from before `AGAIN`, a full server, the example above, and that only its user can read the data.
+- **The astronomy** is compared with published figures, and with second methods at random places and times from 1970 to 2106. They agree to a second of arc for targets, 0.02 degrees for the sun and a tenth of a degree for the moon. None of it allows for refraction.
+- **Reading requests and wording replies,** including the lists and `MOON`, are tested on examples. Generated requests are also read back.
+- **How ties are broken,** and that `start-by` is as late as it can be, are checked on random nights. A slow model judges each of their replies word for word.
+- **Confirmed totals and offers survive** simulated crashes, power failures and bad disks, and scripts that race each other. Pauses, corrections, setbacks and the clock's reading survive a power failure.
+- **Data from older builds still opens,** with its totals and its pause.
+- **The built server** is run on the largest plan, on the example above and with too many connections. Only its own user can read its data.
+
+NOTES.md has the finer rules, and AGENTS.md says where things are in the code.
